@@ -1,0 +1,99 @@
+// Reads what's in a folder: each entry's kind, mode, times, link target and contents.
+import file_details
+import io
+import sha256 { Sha256 }
+import system { FileKind, FileTime }
+import unix { FileInfo, Metadata }
+
+pub type Digest = [u8; 32]
+
+// One of these moves whenever an entry is written to or replaced, even with the same bytes.
+pub data Stamp { inode: Int, size: Int, modified: FileTime, changed: FileTime }
+
+pub data Entry {
+  kind: FileKind,
+  mode: Int,
+  stamp: Stamp,
+  target: Text = "",         // of a link
+  listing: List<Text> = [],  // a folder's names, in the order that the file system gives them
+  digest: Digest? = none,    // of a file's contents, once they've been read
+}
+
+// Entries by their paths, in which "" is the top. A folder comes before what's in it.
+pub type Tree = Map<Text, Entry>
+
+pub fn join(folder: Str, name: Str) -> Text {
+  if folder.is_empty() { name } else { "{folder}/{name}" }
+}
+
+// Lists everything in `top` without following links or reading files. `before_entering` is called
+// with each folder's path and mode, once that mode has been recorded.
+pub fn list<E>(top: io.Folder, before_entering: fn(Str, Int) fails E | io.Error) -> Tree {
+  var tree = Tree(), pending: List<Text> = [""]
+  while pending.pop() is some(path) {
+    var entry = describe(top, path)
+    if entry.kind == :folder {
+      before_entering(path, entry.mode)
+      entry.listing = if path.is_empty() { listing(top) } else { listing(top.subfolder(path)) }
+      for name in entry.listing.sorted().reversed() { pending.push(join(path, name)) }
+    }
+
+    tree[path] = entry
+  }
+
+  tree
+}
+
+// Lists a folder that mustn't be changed in any way.
+pub fn list_as_is(top: io.Folder) -> Tree {
+  claim never uses files except [files.read]
+
+  list(top, (_, _) => {})
+}
+
+fn describe(top: io.Folder, path: Str) -> Entry {
+  Metadata { kind, mode, inode, size, modified, changed, .. } = if path.is_empty() {
+    file_details.metadata_of(top)
+  } else {
+    file_details.metadata_in(top, path) else fail top.error(path, :missing)
+  }
+
+  var entry = Entry { kind, mode, stamp: Stamp { inode, size, modified, changed } }
+  if kind == :link {
+    entry.target = system.decode_file_name(file_details.link_target_in(top, path))
+  }
+
+  entry
+}
+
+// `io.Folder.list` won't do, because it sorts the names.
+fn listing(folder: io.Folder) -> List<Text> {
+  match FileInfo.read_folder(folder.handle) {
+    :ok(entries) => entries.map(entry => entry.text())
+    :failed(reason) => fail folder.error("", reason)
+  }
+}
+
+pub fn digest_of(file: io.File) -> Digest {
+  var hash = Sha256.new()
+  file.read_with(piece => hash.add(piece))
+  hash.digest()
+}
+
+// Returns the path of an entry that was added, removed or written to between two listings.
+pub fn first_change(before: Tree, after: Tree) -> Text? {
+  // A folder's stamp moves with its entries, and an entry is the more useful one to name.
+  var touched_folder: Text? = none
+  for path, entry in after {
+    earlier = before.get(path) else return path
+    if earlier.stamp == entry.stamp and earlier.mode == entry.mode { continue }
+    if entry.kind != :folder { return path }
+    touched_folder = path
+  }
+
+  for path, _ in before {
+    if not after.has(path) { return path }
+  }
+
+  touched_folder
+}
