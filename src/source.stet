@@ -1,0 +1,83 @@
+// The user's source folder, which is only ever read.
+import file_details
+import io
+import system
+import ./links
+import ./problem { Problem }
+import ./tree { Tree }
+
+pub type Source {
+  // It's opened only to read, so the system refuses any change through it.
+  pub readonly folder: io.Folder,
+  pub readonly path: Text,  // real and absolute
+  pub readonly name: Text,
+  pub readonly entries: Tree,
+  // The links that need another target in a copy, and those targets.
+  pub readonly redirected: Map<Text, Text>,
+}
+
+pub fn Source.open(given: Path) -> Source {
+  claim never uses files except [files.read]
+
+  folder = io.Folder.open_to_read(given)
+  path = io.real_path(given)
+  name = copy (links.names(path).last() else fail Problem { message: "the source can't be /" })
+  entries = tree.list_as_is(folder)
+
+  var redirected = Map<Text, Text>()
+  for link, entry in entries {
+    if entry.kind != :link { continue }
+    match links.plan(path, link, entry.target, other => link_target(path, entries, other)) {
+      :keep => {}
+      :redirect(target) => redirected[link] = target
+      :refuse => fail Problem {
+        message: "the link {link} leads to a folder above the source, so a build could change the source through it",
+      }
+    }
+  }
+
+  Source { folder, path, name, entries, redirected }
+}
+
+// Returns none if there's no link at the absolute path `path`.
+fn link_target(source: Str, entries: Tree, path: Str) -> Text? {
+  if path.strip_prefix("{source}/") is some(below) {
+    entry = try entries.get(below)
+    return if entry.kind == :link { entry.target } else { none }
+  }
+
+  // What we may not look at, a build can't pass through either.
+  place = system.any_path(path)
+  found = try (file_details.metadata(place, false) catch io.Error { reason: :denied, .. } { none })
+  if found.kind != :link { return none }
+  system.decode_file_name(file_details.link_target(place))
+}
+
+// Pipes, sockets and devices can't be copied.
+pub fn is_copied(entry: tree.Entry) -> Bool { entry.kind is :file | :folder | :link }
+
+pub fn Source.check_untouched(self) {
+  claim never uses files except [files.read]
+
+  if tree.first_change(@entries, tree.list_as_is(@folder)) is some(path) {
+    fail Problem {
+      message: "the source changed during the run, at {tree.join(@path, path)}. Either the build reaches outside its copy, or something else wrote there",
+    }
+  }
+}
+
+// Whether a word of a command has the absolute path `folder` in it, as in `DESTDIR=/src/out`.
+pub fn mentions(word: Str, folder: Str) -> Bool {
+  parts = word.split_text(folder).list()
+  for at in 1..parts.size {
+    is_joined_before = parts[at - 1].bytes.last() is some(byte) and continues_name(byte)
+    is_joined_after = parts[at].bytes.first() is some(byte) and continues_name(byte)
+    if not is_joined_before and not is_joined_after { return true }
+  }
+
+  false
+}
+
+fn continues_name(byte: u8) -> Bool {
+  byte.is_letter() or byte.is_digit() or byte is '.' | '-' | '_' | 128..=255
+}
