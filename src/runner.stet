@@ -1,0 +1,100 @@
+// Runs the build command once, within its time limit, and leaves none of its processes behind.
+import exec { Exec }
+import system
+import unix { ProcessControl }
+import ./problem { Problem }
+
+// How much of the end of a build's output is kept, to show why it failed.
+const log_tail_bytes = 2000
+
+pub data Job { program: Text, arguments: List<Text>, time_limit: Duration }
+
+pub type Ending =
+  | succeeded
+  | exited(Int)
+  | killed(Int)
+  | timed_out
+  | needed_terminal
+  | not_started(Text)
+
+pub fn Ending.describe(self) -> Text {
+  match self {
+    :succeeded => "succeeded"
+    :exited(code) => "failed with exit code {code}"
+    :killed(signal) => "was killed by signal {signal}"
+    :timed_out => "ran out of time"
+    :needed_terminal => "tried to use the terminal"
+    :not_started(why) => "couldn't be started ({why})"
+  }
+}
+
+pub data Run { ending: Ending, log_tail: List<u8>, left_processes: Bool }
+
+// The user asked us to stop.
+pub data Interrupted {}
+
+// Runs `f`, and any build that it starts, under the umask `mask`.
+pub fn with_umask<T: Owned, E>(mask: Int, f: fn() -> T fails E) -> T {
+  require 0 <= mask <= 0o777
+
+  before = ProcessControl.umask(mask)
+  answer = f() catch e {
+    _ = ProcessControl.umask(before)
+    fail e
+  }
+
+  _ = ProcessControl.umask(before)
+  answer
+}
+
+// `folder` and `temp` are absolute paths.
+pub fn run(job: Job, folder: Str, temp: Str) -> Run {
+  claim before exec.run_streaming(_, _, timeout, _, _, _) { timeout == job.time_limit }
+  claim if succeeds { exec.stop_adopted returned _ }
+
+  // A tree kills all of a build's descendants, even daemons. But a build can kill the process that
+  // tracks the tree, so whatever escapes that way is made our own child and stopped below.
+  if Exec.adopt_orphans() is :failed(reason) {
+    fail Problem { message: "can't keep track of a build's processes: {reason}" }
+  }
+
+  start = exec.Start {
+    folder: system.any_path(folder),
+    error: :same_as_output,
+    group: :tree(0s),
+    env: [exec.Variable { name: "TMPDIR", value: temp }],
+    settings: [exec.unset("OLDPWD")],  // It may name the source.
+  }
+
+  var log_tail = List<u8>()
+  command = exec.any_program(job.program, job.arguments)
+  outcome = exec.run_streaming(command, start, timeout: job.time_limit, on_output: piece => {
+    log_tail.extend(piece)
+    if log_tail.size > log_tail_bytes { log_tail.remove_range(0, log_tail.size - log_tail_bytes) }
+  }) catch e {
+    e.result
+  }
+
+  exec.stop_adopted(:kill, 0s) catch reason {
+    fail Problem { message: "can't stop the processes that a build left behind: {reason}" }
+  }
+
+  while Exec.reap() is :exited(_, _) | :killed(_, _) {}
+
+  ending = ending_of(outcome.status)
+  Run { ending, log_tail, left_processes: ending == :succeeded and not outcome.complete }
+}
+
+fn ending_of(status: exec.ExitStatus) -> Ending {
+  match status {
+    :exited(0) => :succeeded
+    :exited(code) => :exited(code)
+    :killed(signal) => :killed(signal)
+    :timed_out => :timed_out
+    :needs_terminal => :needed_terminal
+    :not_runnable => :not_started("it isn't a program, or a script with a #! line")
+    :canceled | :failed(:canceled) => fail Interrupted {}
+    :failed(reason) => :not_started("{reason}")
+    :too_large => panic("a build's output has no limit")
+  }
+}
