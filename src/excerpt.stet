@@ -1,0 +1,83 @@
+// Shows where two files first differ, without reading either into memory.
+import io
+
+const block_bytes = 65_536
+
+// How much of a line is shown before the first differing byte, and from it on.
+const bytes_before = 50
+const bytes_after = 50
+
+const hex_row_bytes = 16
+
+// Returns a heading, and then a line from each file.
+pub fn describe(was: io.File, now: io.File) -> List<Text> {
+  (offset, line) = first_mismatch(was, now)
+  sizes = if was.size() == now.size() {
+    ""
+  } else {
+    ", and the size goes from {was.size()} to {now.size()}"
+  }
+
+  start = max(offset - bytes_before, 0)
+  old_text = read_up_to(was, start, offset - start + bytes_after)
+  new_text = read_up_to(now, start, offset - start + bytes_after)
+  if is_text(old_text) and is_text(new_text) {
+    return [
+      "contents differ from line {line}{sizes}",
+      "- {line_at(old_text, offset - start)}",
+      "+ {line_at(new_text, offset - start)}",
+    ]
+  }
+
+  row = offset - offset % hex_row_bytes
+  ["contents differ from offset {offset}{sizes}", "- {hex_row(was, row)}", "+ {hex_row(now, row)}"]
+}
+
+// Returns the number of bytes that both files start with, and the line on which those end.
+fn first_mismatch(a: io.File, b: io.File) -> (Int, Int) {
+  var offset = 0, line = 1
+  loop {
+    left = read_up_to(a, offset, block_bytes)
+    right = read_up_to(b, offset, block_bytes)
+    var same = 0
+    while same < left.size and same < right.size and left[same] == right[same] { same += 1 }
+    offset += same
+    line += left[..same].count(byte => byte == '\n')
+    if same < block_bytes { return (offset, line) }
+  }
+}
+
+fn read_up_to(file: io.File, start: Int, size: Int) -> List<u8> {
+  file.read_exact(start, min(size, file.size() - start)) else fail file.error(:changed)
+}
+
+fn is_text(bytes: [u8]) -> Bool { bytes.all(byte => byte >= ' ' or byte is '\t' | '\n' | '\r') }
+
+// Quotes the line that has position `at`, with its line break, so that any difference is visible.
+fn line_at(bytes: [u8], at: Int) -> Text {
+  start = if bytes[..at].find_last('\n') is some(previous) { previous + 1 } else { 0 }
+  end = if bytes[at..].find('\n') is some(next) { at + next + 1 } else { bytes.size }
+  "\"{escape(bytes[start..end])}\""
+}
+
+fn escape(bytes: [u8]) -> Text {
+  var shown = ""
+  for byte in bytes {
+    shown += match byte {
+      '\n' => "\\n"
+      '\t' => "\\t"
+      '\\' => "\\\\"
+      ' '..='~' => "{Char(byte)}"
+      else => "\\x{Int(byte).hex(2)}"
+    }
+  }
+
+  shown
+}
+
+fn hex_row(file: io.File, start: Int) -> Text {
+  bytes = read_up_to(file, start, hex_row_bytes)
+  digits = bytes.map(byte => Int(byte).hex(2)).join(" ")
+  letters = bytes.map(byte => if byte is ' '..='~' { "{Char(byte)}" } else { "." }).join("")
+  "{start.hex(8)}  {digits.pad_end(3 * hex_row_bytes)} |{letters}|"
+}
