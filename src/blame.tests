@@ -1,3 +1,5 @@
+import ./models { changed }
+
 // Reads builds such as "= u! = op?". The letters are the initials of the factors that were changed,
 // and the mark says whether the result was the same, different or unknown.
 fn builds(text: Str) -> List<Sample> {
@@ -11,10 +13,6 @@ fn builds(text: Str) -> List<Sample> {
       :unknown
     },
   })
-}
-
-fn changed(initials: Str) -> Changes {
-  Changes.of(Factor.all.filter(factor => initials.has(factor.name[0])))
 }
 
 fn verdicts(text: Str, in_effect: Str = "otup") -> List<(Label, Changes)> {
