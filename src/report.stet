@@ -1,0 +1,110 @@
+// Words the conclusions for the user.
+import printf
+import shlex
+import ./blame { Rounds, Verdict }
+import ./conditions { Changes, Factor, baseline }
+import ./findings { Outcome, Standing }
+import ./history { History, Subject }
+import ./hold { Hold }
+import ./outputs { Selection }
+
+// What the report needs to know besides the builds' results.
+pub data Setup {
+  selection: Selection,
+  rounds: Rounds,
+  variations: Map<Factor, Text>,  // how each factor was varied
+  notes: List<Text>,
+  // This program, and the arguments that would repeat this run.
+  program: Text,
+  arguments: List<Text>,
+}
+
+pub fn render(seen: History, setup: Setup) -> Text {
+  groups = findings.group(seen, setup.rounds)
+  var lines = List<Text>()
+  for verdict in groups.keys().sorted_by(verdict => Int(verdict.label)) {
+    lines.push(heading(verdict))
+    for subject in groups[verdict] {
+      lines += show(subject, seen.detail(subject, verdict.changes), setup.selection)
+    }
+
+    lines += [reproduction(verdict, setup), ""]
+  }
+
+  lines.push("Summary of {seen.size()} builds")
+  for factor in Factor.all {
+    hold = seen.hold(factor)
+    standing = findings.standing(factor, hold, groups.keys())
+    lines.push("  {factor.title} ({setup.variations[factor]}): {describe_standing(standing)}")
+    if hold != :full { lines.push("    {describe_hold(factor, hold)}") }
+  }
+
+  for note in setup.notes { lines.push("Note: {printf.replace_control_chars(note)}") }
+  if seen.builds_with_leftovers > 0 {
+    lines.push(
+      "Note: processes were left running by {seen.builds_with_leftovers.with_noun("build", "builds")}, and were stopped."
+    )
+  }
+
+  lines.push(describe_outcome(findings.outcome(seen)))
+  lines.join("\n") + "\n"
+}
+
+// File names and link targets come from the build, and mustn't be able to control the terminal.
+pub fn show(subject: Subject, detail: [Text], selection: Selection) -> List<Text> {
+  name = match subject {
+    :ending => "the build itself"
+    :output(path, _) => shlex.quote(selection.display(path))
+  }
+
+  lines = ["  {name}: {detail[0]}"] + detail[1..].map(line => "      {line}")
+  lines.map(line => printf.replace_control_chars(line))
+}
+
+pub fn titles(changes: Changes) -> Text {
+  if changes == baseline { return "nothing" }
+  changes.factors().map(factor => factor.title).join(" + ")
+}
+
+fn heading(verdict: Verdict) -> Text {
+  factors = titles(verdict.changes)
+  match verdict.label {
+    :varies_on_its_own => "Varies on its own, under identical conditions"
+    :caused if verdict.changes.factors().size == 1 => "Caused by {factors}"
+    :caused => "Needs several causes together: {factors}"
+    :unexplained =>
+      "Unexplained: seen with {factors} changed, but that couldn't be confirmed as the cause"
+  }
+}
+
+fn reproduction(verdict: Verdict, setup: Setup) -> Text {
+  names = verdict.changes.factors().map(factor => factor.name)
+  replay = if names.is_empty() { "nothing" } else { names.join(",") }
+  words = [setup.program, "--replay", replay] + setup.arguments
+  tries = if verdict.label == :caused { "" } else { " (it may take several tries)" }
+  "  To reproduce{tries}: {words.map(word => shlex.quote(word)).join(" ")}"
+}
+
+table describe_standing(standing: Standing) -> Str {
+  :blamed             => "CAUSES DIFFERENCES"
+  :blamed_with_others => "CAUSES DIFFERENCES, together with others"
+  :untested           => "NOT TESTED"
+  :unclear            => "UNCLEAR, because of an unexplained difference"
+  :masked             => "UNCLEAR for what varies on its own, and no difference in the rest"
+  :passed             => "passed"
+}
+
+pub table describe_hold(factor: Factor, hold: Hold) -> Str {
+  _      | :full         => "It took hold."
+  :order | :missed       => "It never took hold: every folder listed its files in the same order. If any has two files, try --scratch on a tmpfs, such as /dev/shm."
+  :umask | :missed       => "It never took hold: new files got the same mode. The scratch folder may have a default ACL."
+  _      | :missed       => "It never took hold on the scratch folder's file system."
+  _      | :partial      => "It took hold in only part of the source. Try --scratch on another file system."
+  _      | :uncontrolled => "It couldn't be held still between builds. Try --scratch on another file system."
+}
+
+table describe_outcome(outcome: Outcome) -> Str {
+  :reproducible => "Result: reproducible under every variation."
+  :differs      => "Result: the builds differ."
+  :inconclusive => "Result: inconclusive. No difference was found, but not every variation took hold."
+}
