@@ -167,7 +167,7 @@ fn Scratch.remove_tree(self, path: Str) {
   }
 }
 
-pub fn Scratch.remove(take self) {
+pub fn Scratch.remove(self) {
   for name in @root.list_names() { @remove_tree(name) }
   io.remove(system.any_path(@path), durable: false)
 }

@@ -1,0 +1,123 @@
+// Runs real builds, each in a fresh copy, and compares them with the first.
+import printf
+import tasks
+import ./conditions { Changes, Factor, baseline }
+import ./history { Difference, Trial }
+import ./hold { Observed }
+import ./outputs { Selection }
+import ./problem { Problem }
+import ./runner { Interrupted, Job, Run }
+import ./scratch { Built, Scratch }
+import ./source { Source, is_copied }
+
+const usual_umask = 0o022
+
+// It gives the group more and everyone else less, so a build has to settle both to pass.
+const varied_umask = 0o007
+
+pub data Plan { job: Job, selection: Selection, pause: Duration }
+
+type Reference { observed: Observed, built: Built }
+
+pub type Lab {
+  source: read Source,
+  scratch: read Scratch,
+  plan: read Plan,
+  first: Reference? = none,
+  builds: Int = 0,
+}
+
+pub fn Lab.new(source: Source, scratch: Scratch, plan: Plan) -> Lab {
+  Lab { source, scratch, plan }
+}
+
+// The first call has to be for a baseline build, and fails unless that succeeds.
+pub fn Lab.build(edit self, changes: Changes) -> Trial {
+  require @first is not none or changes == baseline
+  claim before runner.run(_, _, _) { Scratch.make_copy returned _ }
+  claim after runner.run(_, _, _) returned _ { Source.check_untouched called }
+
+  // Two quick builds could both stamp their output with the same second.
+  if @builds == 1 and tasks.sleep(@plan.pause) is not :woke { fail Interrupted {} }
+  @builds += 1
+
+  copied = @scratch.make_copy(@source, changes)
+  folder = @scratch.copy_path(@source, changes)
+  mask = if changes.umask { varied_umask } else { usual_umask }
+  observed = hold.observe(copied, runner.with_umask(mask, () => @scratch.probe_umask()), folder)
+  run = runner.with_umask(mask, () => runner.run(@plan.job, folder, @scratch.temp_path()))
+  @source.check_untouched()
+
+  if @first is none {
+    if run.ending != :succeeded {
+      fail Problem { message: "the first build {describe_failure(run).join("\n")}" }
+    }
+
+    built = @read_built(changes)
+    @plan.selection.check_written(copied, built.entries)
+    @scratch.keep_as(changes, "first")
+    @first = Reference { observed, built }
+  }
+
+  first = @first else panic("the first build was just recorded")
+  Trial {
+    changes,
+    extents: Map.of(Factor.all, factor => (factor, hold.extent(factor, first.observed, observed))),
+    differences: if @builds == 1 { [] } else { @differences(first.built, changes, run) },
+    left_processes: run.left_processes,
+  }
+}
+
+fn Lab.read_built(self, changes: Changes) -> Built {
+  @scratch.read_built(changes, path => @plan.selection.has(path))
+}
+
+fn Lab.differences(self, first: Built, changes: Changes, run: Run) -> List<Difference> {
+  if run.ending != :succeeded {
+    return [Difference { subject: :ending, detail: describe_failure(run) }]
+  }
+
+  built = @read_built(changes)
+  @plan.selection.compare(first.entries, built.entries).map(((path, aspect)) => {
+    Difference {
+      subject: :output(path, aspect),
+      detail: outputs.describe(first, built, path, aspect),
+    }
+  })
+}
+
+// Returns how the build ended, and then the last lines that it printed.
+fn describe_failure(run: Run) -> List<Text> {
+  log = run.log_tail.utf8_lossy()
+  lines = log.lines()
+  [run.ending.describe()]
+    + lines.last_items(10).map(line => "| {printf.replace_control_chars(line.replace("\t", " "))}")
+}
+
+pub fn Lab.describe_variation(self, factor: Factor) -> Text {
+  match factor {
+    :order => "reversed"
+    :timestamps => {
+      direction = if @scratch.time_shift < 0 { "earlier" } else { "later" }
+      "{@scratch.time_shift.abs() / 86_400} days {direction}"
+    }
+    :umask => "{varied_umask.to_radix(8, 3)} for {usual_umask.to_radix(8, 3)}"
+    :path => "{scratch.path_padding} bytes longer"
+  }
+}
+
+// Says how the copies differ from the source.
+pub fn Lab.notes(self) -> List<Text> {
+  var notes = List<Text>()
+  for link, target in @source.redirected {
+    notes.push("in the copies, the link {link} points to {target}")
+  }
+
+  for path, entry in @source.entries {
+    if not is_copied(entry) {
+      notes.push("the copies leave out {path}, which isn't a file, a folder or a link")
+    }
+  }
+
+  notes
+}

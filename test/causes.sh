@@ -1,0 +1,49 @@
+#!/bin/sh
+# Real builds, whose differences have known causes.
+set -eu
+. "$(dirname "$0")/helpers.sh"
+use_ordered_scratch
+make_source
+
+investigate 0 'umask 022; cat src/* > all'
+expect_findings
+has out 'Summary of 7 builds'
+[ "$(grep -c ': passed$' out)" = 4 ] || die "expected four passes"
+
+investigate 1 'touch mode; umask 022; ls -U src > list; stat -c %Y src/a > time; ln -s "$PWD" link'
+expect_findings 'Caused by file creation order: list' 'Caused by timestamps: time' \
+  'Caused by umask: mode' 'Caused by path length: link'
+has out 'mode: mode was 0644, is 0660'
+has out 'link: link target differs'
+
+# One archive with two causes, and the usual fixes for them.
+investigate 1 'umask 022; tar cf ../app.tar src'
+expect_findings 'Caused by file creation order: ../app.tar' 'Caused by timestamps: ../app.tar'
+investigate 0 'umask 022; tar --sort=name --mtime=@0 -cf ../app.tar src'
+
+long_path='[ "${PWD#*/b_}" != "$PWD" ]'
+investigate 1 "mkdir -m 755 out; if [ \$(umask) = 0007 ] && $long_path; then touch out/both; fi"
+expect_findings 'Needs several causes together: umask + path length: out/both'
+
+# The clock is caught by the pause, and doesn't hide what the umask does to the same file.
+expect_exit 1 "$PROGRAM" --scratch "$scratch" app sh -c 'date +%s > stamp'
+expect_findings 'Varies on its own, under identical conditions: stamp' 'Caused by umask: stamp'
+lacks out passed
+
+# This differs in the third build alone, which is the first with another creation order.
+investigate 1 "umask 022; echo >> '$PWD/count'; wc -l < '$PWD/count' | grep -cx 3 > fluke; true"
+expect_findings \
+  "Unexplained: seen with file creation order changed, but that couldn't be confirmed as the cause: fluke"
+has out 'file creation order (reversed): UNCLEAR'
+
+investigate 1 "umask 022; touch made; if $long_path; then echo name too long >&2; exit 7; fi"
+expect_findings 'Caused by path length: the build itself'
+has out 'failed with exit code 7'
+has out '| name too long'
+
+investigate 0 'umask 022; echo $$ > log; cat src/* > all' --only all
+
+# Names needn't be text.
+touch "app/$(printf 'bad\377')"
+investigate 1 'cat bad* > "$(printf "two\nlines\377")"'
+has out 'mode was 0644, is 0660'
