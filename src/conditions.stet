@@ -37,6 +37,18 @@ pub fn Changes.has(self, factor: Factor) -> Bool {
 
 pub fn Changes.factors(self) -> List<Factor> { Factor.all.filter(factor => @has(factor)) }
 
+// Returns the spelling that --replay takes.
+pub fn Changes.names(self) -> Text {
+  if self == baseline { "nothing" } else { @factors().map(factor => factor.name).join(",") }
+}
+
+pub fn Changes.parse(names: Str) -> Changes? {
+  if names == "nothing" { return baseline }
+  var factors = List<Factor>()
+  for name in names.split(',') { factors.push(try Factor.from_name(name)) }
+  Changes.of(factors)
+}
+
 // Returns the same changes, with `factor` changed back.
 pub fn Changes.without(self, factor: Factor) -> Changes {
   claim every other: Factor { result.has(other) == (@has(other) and other != factor) }
@@ -72,4 +84,10 @@ expect all_variations().last() == Changes.of(Factor.all)
 
 test "a set includes another if it has each of its factors" (a: Changes, b: Changes) {
   expect a.includes(b) == b.factors().all(factor => a.has(factor))
+}
+
+expect Changes.parse("") is none and Changes.parse("umask,locale") is none
+
+test "a set's names read back" (changes: Changes) {
+  expect Changes.parse(changes.names()) == changes
 }

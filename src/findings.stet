@@ -1,7 +1,7 @@
 // Draws the conclusions of a whole run.
 import ./blame { Rounds, Verdict }
 import ./conditions { Factor, baseline }
-import ./history { History, Subject }
+import ./history { History, Subject, Trial }
 import ./hold { Hold }
 
 // Groups everything that differed by its verdict. A subject with two causes is in two groups.
@@ -61,4 +61,21 @@ pub fn outcome(seen: History) -> Outcome {
 
   if seen.subjects().size > 0 { return :differs }
   if Factor.all.all(factor => seen.hold(factor) == :full) { :reproducible } else { :inconclusive }
+}
+
+// A replay is one build, so at best it says that this build matched the first.
+pub fn replay_outcome(trial: Trial) -> Outcome {
+  claim if result == :reproducible {
+    trial.differences.is_empty() and every factor: Factor {
+      if trial.changes.has(factor) { trial.extents.get(factor) == :everywhere }
+    }
+  }
+
+  if not trial.differences.is_empty() { return :differs }
+  if Factor.all.any(factor => fell_short(trial, factor)) { :inconclusive } else { :reproducible }
+}
+
+// Whether `factor` was to be changed in this build, and didn't fully take hold.
+pub fn fell_short(trial: Trial, factor: Factor) -> Bool {
+  trial.changes.has(factor) and trial.extents[factor] != :everywhere
 }

@@ -6,7 +6,7 @@ import system { FileTime }
 import tasks
 import unix { Process }
 import ./blame { Rounds }
-import ./conditions { Factor }
+import ./conditions { Changes, Factor, baseline }
 import ./findings
 import ./lab { Lab, Plan }
 import ./outputs { Selection }
@@ -38,6 +38,9 @@ data Options {
   timeout: TimeLimit = default_timeout,  // the time limit for each build
   rounds: Rounds = 3,  // how many times a difference has to come and go to be blamed
   pause: Pause = default_pause,  // the wait between the first two builds, so that the clock moves
+  // build once as usual and once with these changed, and keep both: nothing, or any of
+  // order,timestamps,umask,path
+  replay: Text?,
   scratch: cli.File?,  // where to build, in place of $TMPDIR or /tmp
 }
 
@@ -65,10 +68,10 @@ fn read_job(options: Options, source: Source) -> Job {
 // Returns the arguments that set up the same builds again, from any folder.
 fn repeat_arguments(options: Options, source: Source, job: Job) -> List<Text> {
   var words = List<Text>()
-  if options.scratch is some(place) { words.push("--scratch={io.real_path(place.path())}") }
-  if options.timeout != default_timeout { words.push("--timeout={options.timeout}") }
-  if options.pause != default_pause { words.push("--pause={options.pause}") }
-  for path in options.only { words.push("--only={path}") }
+  if options.scratch is some(place) { words += ["--scratch", io.real_path(place.path())] }
+  if options.timeout != default_timeout { words += ["--timeout", "{options.timeout}"] }
+  if options.pause != default_pause { words += ["--pause", "{options.pause}"] }
+  for path in options.only { words += ["--only", "./{path}"] }
   words + [source.path, job.program] + job.arguments
 }
 
@@ -94,6 +97,24 @@ fn investigate(options: Options, source: Source, scratch: Scratch, plan: Plan) -
   Answer { text: report.render(seen, setup), exit_code: findings.outcome(seen).exit_code }
 }
 
+// Shows one difference again, and keeps both builds for the user's own tools.
+fn replay(changes: Changes, source: Source, scratch: Scratch, plan: Plan) -> Answer {
+  var lab = Lab.new(source, scratch, plan)
+  _ = lab.build(baseline)
+  trial = lab.build(changes)
+  scratch.keep_as(changes, "second")
+
+  outcome = findings.replay_outcome(trial)
+  kept = ["first", "second"].map(name => "{scratch.path}/{name}/{source.name}")
+  Answer { text: report.render_replay(trial, plan.selection, kept), exit_code: outcome.exit_code }
+}
+
+fn read_changes(names: Str) -> Changes {
+  Changes.parse(names) else fail Problem {
+    message: "--replay takes the word nothing, or any of order,timestamps,umask,path",
+  }
+}
+
 // Leftover copies are worth a warning, but not the loss of a report that may have taken hours.
 fn clean_up(scratch: Scratch) {
   tasks.uncanceled(cleanup_time, () => scratch.remove()) catch e {
@@ -102,17 +123,24 @@ fn clean_up(scratch: Scratch) {
 }
 
 fn run(options: Options) -> u8 {
+  replayed = if options.replay is some(names) { some(read_changes(names)) } else { none }
   source = Source.open(options.source.path())
   job = read_job(options, source)
   plan = Plan { job, selection: Selection.new(source.name, options.only), pause: options.pause }
   place = options.scratch?.path() else io.temp_folder()
   scratch = Scratch.create(place, source, FileTime.of(Clock.now()))
-  answer = investigate(options, source, scratch, plan) catch e {
+  answer = {
+    if replayed is some(changes) {
+      replay(changes, source, scratch, plan)
+    } else {
+      investigate(options, source, scratch, plan)
+    }
+  } catch e {
     clean_up(scratch)
     fail e
   }
 
-  clean_up(scratch)
+  if replayed is none { clean_up(scratch) }
   io.write_stdout(system.raw_name_bytes(answer.text))
   answer.exit_code
 }

@@ -4,7 +4,7 @@ import shlex
 import ./blame { Rounds, Verdict }
 import ./conditions { Changes, Factor, baseline }
 import ./findings { Outcome, Standing }
-import ./history { History, Subject }
+import ./history { History, Subject, Trial }
 import ./hold { Hold }
 import ./outputs { Selection }
 
@@ -50,8 +50,27 @@ pub fn render(seen: History, setup: Setup) -> Text {
   lines.join("\n") + "\n"
 }
 
+// `kept` has the folders of the two builds.
+pub fn render_replay(trial: Trial, selection: Selection, kept: [Text]) -> Text {
+  found = if trial.differences.is_empty() { "No difference" } else { "Differences" }
+  var lines: List<Text> = ["{found} with {titles(trial.changes)} changed"]
+  for difference in trial.differences {
+    lines += show(difference.subject, difference.detail, selection)
+  }
+
+  for factor in Factor.all {
+    if findings.fell_short(trial, factor) {
+      lines.push("NOT TESTED: {factor.title} didn't fully take hold.")
+    }
+  }
+
+  lines.push("Both builds are kept. Remove them when you're done:")
+  for folder in kept { lines.push("  {shlex.quote(folder)}") }
+  lines.join("\n") + "\n"
+}
+
 // File names and link targets come from the build, and mustn't be able to control the terminal.
-pub fn show(subject: Subject, detail: [Text], selection: Selection) -> List<Text> {
+fn show(subject: Subject, detail: [Text], selection: Selection) -> List<Text> {
   name = match subject {
     :ending => "the build itself"
     :output(path, _) => shlex.quote(selection.display(path))
@@ -78,9 +97,7 @@ fn heading(verdict: Verdict) -> Text {
 }
 
 fn reproduction(verdict: Verdict, setup: Setup) -> Text {
-  names = verdict.changes.factors().map(factor => factor.name)
-  replay = if names.is_empty() { "nothing" } else { names.join(",") }
-  words = [setup.program, "--replay", replay] + setup.arguments
+  words = [setup.program, "--replay", verdict.changes.names()] + setup.arguments
   tries = if verdict.label == :caused { "" } else { " (it may take several tries)" }
   "  To reproduce{tries}: {words.map(word => shlex.quote(word)).join(" ")}"
 }
@@ -94,7 +111,7 @@ table describe_standing(standing: Standing) -> Str {
   :passed             => "passed"
 }
 
-pub table describe_hold(factor: Factor, hold: Hold) -> Str {
+table describe_hold(factor: Factor, hold: Hold) -> Str {
   _      | :full         => "It took hold."
   :order | :missed       => "It never took hold: every folder listed its files in the same order. If any has two files, try --scratch on a tmpfs, such as /dev/shm."
   :umask | :missed       => "It never took hold: new files got the same mode. The scratch folder may have a default ACL."

@@ -17,8 +17,9 @@ lacks() { ! grep -qF -- "$2" "$1" || die "didn't expect '$2' in $1"; }
 # Checks every heading of the report and the names below it, given as "Heading: name name".
 expect_findings() {
   found=$(awk '/^Summary/ { exit }
+    /^  To reproduce/, /^$/ { next }
     /^[A-Z]/ { printf "%s%s:", sep, $0; sep = "\n" }
-    /^  [^ ]/ && !/^  To reproduce/ { sub(/:.*/, ""); printf " %s", substr($0, 3) }' out)
+    /^  [^ ]/ { sub(/:.*/, ""); printf " %s", substr($0, 3) }' out)
   [ "$found" = "$(printf '%s\n' "$@")" ] || die "unexpected findings: $found"
 }
 
