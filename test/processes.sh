@@ -1,0 +1,59 @@
+#!/bin/sh
+# Builds are stopped at their time limit, and nothing that one starts is there for the next.
+set -eu
+. "$(dirname "$0")/helpers.sh"
+use_ordered_scratch
+make_source
+export PIDS="$PWD/pids"
+: > pids
+
+expect_all_stopped() {
+  [ -s pids ] || die "no process was started"
+  for pid in $(cat pids); do ! kill -0 "$pid" 2> /dev/null || die "$pid is still running"; done
+  : > pids
+}
+
+# Fails if an earlier build's process is alive, and then leaves three of its own: one in the
+# background, one in a session of its own, and one that ignores SIGTERM.
+cat > app/litter.sh <<'END'
+for pid in $(cat "$PIDS"); do if kill -0 "$pid" 2> /dev/null; then exit 9; fi; done
+umask 022
+touch made
+sleep 60 &
+echo $! >> "$PIDS"
+setsid sh -c 'sleep 60 > /dev/null 2>&1 & echo $! >> "$PIDS"'
+(trap '' TERM; exec sleep 60) &
+echo $! >> "$PIDS"
+END
+
+investigate 0 'sh litter.sh'
+has out 'processes were left running by 7 builds'
+expect_all_stopped
+
+investigate 2 'sh litter.sh; trap "" TERM; echo $$ >> "$PIDS"; exec sleep 60' --timeout 2s
+has err 'the first build ran out of time'
+expect_all_stopped
+
+investigate 1 'mask=$(umask); sh litter.sh; [ $mask = 0022 ] || sleep 60' --timeout 3s --rounds 1
+expect_findings 'Caused by umask: the build itself'
+has out 'ran out of time'
+expect_all_stopped
+
+# A build that kills the process that's watching it.
+investigate 2 'sh litter.sh; echo $$ >> "$PIDS"; kill -9 $PPID; exec sleep 60' --timeout 3s
+expect_all_stopped
+
+# Endless output doesn't keep the time limit from working.
+investigate 2 'yes' --timeout 1s
+has err 'ran out of time'
+
+# A signal stops the build and removes the copies.
+"$PROGRAM" --scratch "$scratch" app sh -c 'sh litter.sh; touch "$PIDS.ready"; sleep 60' > out 2> err &
+program=$!
+for _ in $(seq 300); do [ -e pids.ready ] || sleep 0.1; done
+kill -TERM $program
+code=0
+wait $program || code=$?
+[ $code = 143 ] || die "expected to end by SIGTERM, but got $code"
+[ -z "$(ls -A "$scratch")" ] || die "copies were left after a signal"
+expect_all_stopped

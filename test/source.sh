@@ -1,0 +1,56 @@
+#!/bin/sh
+# The source stays untouched, and no build sees what another left.
+set -eu
+. "$(dirname "$0")/helpers.sh"
+use_ordered_scratch
+make_source
+mkdir vendor
+echo zlib > vendor/z
+ln -s "$PWD/app/src/a" app/absolute
+ln -s "$PWD/app/not-yet" app/dangling
+ln -s "../../../../../../../../../../../../../../../..$PWD/app/src" app/climbing
+ln -s ../vendor app/vendor
+ln app/src/b app/hard
+mkfifo app/pipe
+
+describe_source() { find app -printf '%p %y %m %i %s %T@ %C@ %l\n' | sort; cat app/src/*; }
+describe_source > before
+
+investigate 0 'set -e; umask 022; cat vendor/z > z
+  for file in absolute dangling climbing/c hard; do echo changed >> $file; done
+  grep -q changed src/a; chmod 600 src/b; rm -r src'
+has out 'the link absolute points to src/a'
+has out 'the copies leave out pipe'
+
+investigate 0 'set -e; umask 022; mkdir once ../once ../../once "$TMPDIR/once"'
+
+# Root needs no permissions, so it gives up that right for this run.
+drop=
+if [ "$(id -u)" = 0 ]; then drop='setpriv --bounding-set=-dac_override,-dac_read_search'; fi
+if $drop true; then
+  expect_exit 1 $drop "$PROGRAM" --scratch "$scratch" --pause 0s app sh -c \
+    'mkdir -p shut/in; pwd > shut/in/secret; chmod 0 shut/in/secret shut/in shut; chmod 555 .'
+  expect_findings 'Caused by path length: shut/in/secret'
+  [ -z "$(ls -A "$scratch")" ] || die "locked folders were left"
+fi
+
+# Two runs at once each keep to their own copies.
+"$PROGRAM" --scratch "$scratch" app sh -c 'umask 022; echo 1 >> made' > other 2>&1 &
+expect_exit 0 "$PROGRAM" --scratch "$scratch" app sh -c 'umask 022; echo 2 >> made'
+wait $! || die "the other run failed: $(cat other)"
+
+expect_exit 2 "$PROGRAM" --scratch app/src app touch made
+has err 'inside the source'
+expect_exit 2 env TMPDIR="$PWD/app" "$PROGRAM" app touch made
+has err 'inside the source'
+investigate 2 "touch $(pwd -P)/app/made"
+has err 'use relative paths'
+
+describe_source | diff before -
+
+# A build that finds the source anyway is stopped and reported.
+export ORIGINAL="$PWD/app"
+investigate 2 'touch made "$ORIGINAL/src/a"'
+has err 'the source changed during the run'
+has err 'app/src/a'
+lacks err 'build 2'
