@@ -101,7 +101,7 @@ pub fn Lab.describe_variation(self, factor: Factor) -> Text {
       direction = if @scratch.time_shift < 0 { "earlier" } else { "later" }
       "{@scratch.time_shift.abs() / 86_400} days {direction}"
     }
-    :umask => "{varied_umask.to_radix(8, 3)} for {usual_umask.to_radix(8, 3)}"
+    :umask => "{varied_umask.to_radix(8, 3)} instead of {usual_umask.to_radix(8, 3)}"
     :path => "{scratch.path_padding} bytes longer"
   }
 }

@@ -16,7 +16,7 @@ make_source
 if ! follows_creation_order scratch && [ "$(stat -f -c %T scratch)" = ext2/ext3 ]; then
   investigate 3 'umask 022; ls -U src > list'
   has out 'file creation order (reversed): NOT TESTED'
-  has out 'umask (007 for 022): passed'
+  has out 'umask (007 instead of 022): passed'
 fi
 
 # A default ACL of u::rwx,g::rx,o::rx takes the place of the umask.
@@ -26,5 +26,5 @@ entries = [struct.pack("<HHi", tag, rights, -1) for tag, rights in [(1, 7), (4, 
 os.setxattr("scratch", "system.posix_acl_default", struct.pack("<I", 2) + b"".join(entries))'
 then
   investigate 3 'touch made'
-  has out 'umask (007 for 022): NOT TESTED'
+  has out 'umask (007 instead of 022): NOT TESTED'
 fi
