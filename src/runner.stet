@@ -81,20 +81,20 @@ pub fn run(job: Job, folder: Str, temp: Str) -> Run {
 
   while Exec.reap() is :exited(_, _) | :killed(_, _) {}
 
-  ending = ending_of(outcome.status)
+  ending = ending_of(job.program, outcome.status)
   Run { ending, log_tail, left_processes: ending == :succeeded and not outcome.complete }
 }
 
-fn ending_of(status: exec.ExitStatus) -> Ending {
+fn ending_of(program: Str, status: exec.ExitStatus) -> Ending {
   match status {
     :exited(0) => :succeeded
     :exited(code) => :exited(code)
     :killed(signal) => :killed(signal)
     :timed_out => :timed_out
     :needs_terminal => :needed_terminal
-    :not_runnable => :not_started("it isn't a program, or a script with a #! line")
+    :not_runnable => :not_started("{program} isn't a program, or a script with a #! line")
     :canceled | :failed(:canceled) => fail Interrupted {}
-    :failed(reason) => :not_started("{reason}")
+    :failed(reason) => :not_started("{program}: {reason}")
     :too_large => panic("a build's output has no limit")
   }
 }

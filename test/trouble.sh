@@ -16,7 +16,7 @@ investigate 2 'touch made' --only maid
 has err 'the build wrote nothing at maid'
 
 expect_exit 2 "$PROGRAM" app no-such-program
-has err "the first build couldn't be started"
+has err "the first build couldn't be started (no-such-program: no such file or folder)"
 expect_exit 2 "$PROGRAM" missing make
 has err 'no such file or folder'
 expect_exit 2 "$PROGRAM" app --
