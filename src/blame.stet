@@ -126,6 +126,16 @@ pub fn judge(samples: [Sample], in_effect: Changes, rounds: Rounds) -> List<Verd
 
   claim every verdict in result { saw(samples, verdict.changes, :different) }
 
+  // A cause that the builds bear out is blamed, and isn't left unexplained.
+  claim every verdict in result {
+    if verdict.label == :unexplained {
+      not (in_effect.includes(verdict.changes) and is_cause(samples, verdict.changes, rounds))
+    }
+  }
+
+  claim (any verdict in result { verdict.label == :varies_on_its_own })
+    == any sample in samples { sample.changes == baseline and sample.reading == :different }
+
   if varies_on_its_own(samples) {
     return [Verdict { label: :varies_on_its_own, changes: baseline }]
   }

@@ -62,6 +62,10 @@ pub fn Changes.without(self, factor: Factor) -> Changes {
 }
 
 pub fn Changes.includes(self, other: Changes) -> Bool {
+  claim result == every factor: Factor {
+    if other.has(factor) { @has(factor) }
+  }
+
   (@order or not other.order)
     and (@timestamps or not other.timestamps)
     and (@umask or not other.umask)
