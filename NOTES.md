@@ -13,3 +13,21 @@
 4. A variation that never took hold never counts as a pass.
 5. My source folder stays untouched.
 6. No build runs past its time limit, and nothing that it started is still running when the next begins.
+
+## Other rules that a user would notice
+- An output's presence and kind, contents, mode and link target are judged separately. Its times, owner and extended attributes aren't compared.
+- The first build has to succeed, and to write something at each compared path. Otherwise the run is trouble and not a pass.
+- A later build that fails or runs out of time is a difference in "the build itself", and is traced like any other. Its files aren't compared.
+- An output that both differed and matched under the same conditions isn't blamed on anything.
+- Once a cause is found for an output, larger combinations that include it aren't reported for that output. A combination isn't tried if a larger one made no difference.
+- While anything varies on its own, no variation is shown as passed.
+- Creation order is reversed in the source's folders, and not in those that the build makes. It has fully taken hold only if every folder with two or more names lists differently, and there's at least one.
+- A variation that took hold in only part of the source can be blamed, but can't pass.
+- Timestamps all move by the same amount, so make sees the same files as out of date. They move forward if that keeps them in the past, and otherwise back.
+- A longer path is also a different path, so an output that holds its build path is blamed on path length.
+- Each build gets an empty TMPDIR, no input and no OLDPWD. It shares HOME and the other variables, so a cache such as ccache's can hide a difference.
+- A build's leftover processes are killed as soon as its command ends. At the time limit they get SIGTERM, and SIGKILL a second later.
+- In a copy, a link that would lead back to the source leads into the copy, and a relative link that climbs out keeps its destination. Pipes, sockets and devices are left out. The report notes each of these. Hard links become separate files.
+- A run is refused if the scratch folder is in the source, if the command names the source's absolute path, or if a link in the source leads to a folder above it.
+- Any write to the source during a run stops it, even a log of the run itself. Reading the source may update its access times.
+- Copies are removed at the end, and after an error or a signal. A replay that finishes keeps its two.
