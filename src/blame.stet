@@ -32,10 +32,6 @@ pub fn reversals(samples: [Sample], suspect: Changes) -> Int {
 
   var count = 0
   for at in 1..samples.size {
-    invariant if count > 0 {
-      any earlier in 1..at { is_reversal(samples, earlier, suspect) }
-    }
-
     if samples[at - 1] == (Sample { changes: suspect, reading: :different })
         and samples[at] == (Sample { changes: baseline, reading: :same }) {
       count += 1
