@@ -17,6 +17,31 @@ has err 'the build wrote nothing at maid'
 
 expect_exit 2 "$PROGRAM" app no-such-program
 has err "the first build couldn't be started (no-such-program: no such file or folder)"
+
+# expect_not_started PROGRAM WHY
+expect_not_started() {
+  expect_exit 2 "$PROGRAM" app "$1"
+  [ "$(tail -n +2 err)" = "whydiffer: the first build couldn't be started ($1$2)" ] ||
+    die "unexpected message for $1"
+}
+
+echo 'touch made' > app/no-first-line
+echo '#!/no/such/shell' > app/no-shell
+printf '\177ELF' > app/damaged
+chmod +x app/no-first-line app/no-shell app/damaged
+for program in ./missing ./no-shell; do expect_not_started $program ': no such file or folder'; done
+for program in ./src ./src/a; do expect_not_started $program ': access is denied'; done
+ln -s loop app/loop
+expect_not_started ./loop ': the path or the operation is invalid'
+for program in ./no-first-line ./damaged ''; do
+  expect_not_started "$program" " isn't a program, or a script with a #! line"
+done
+
+# A build that has started isn't taken for one that couldn't be.
+investigate 2 'no-such-program'
+has err 'the first build failed with exit code 127'
+has err 'no-such-program'
+
 expect_exit 2 "$PROGRAM" missing make
 has err 'no such file or folder'
 expect_exit 2 "$PROGRAM" app --
