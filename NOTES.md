@@ -13,6 +13,7 @@
 4. A variation that never took hold never counts as a pass.
 5. My source folder stays untouched.
 6. No build runs past its time limit, and nothing that it started is still running when the next begins.
+7. A difference that whydiffer's own way of starting my command would make is never reported as my build's.
 
 ## Other rules that a user would notice
 - An output's presence and kind, contents, mode and link target are judged separately. Its times, owner and extended attributes aren't compared.

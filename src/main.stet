@@ -158,6 +158,8 @@ fn run_or_explain(options: Options) -> u8 {
 }
 
 fn main() -> u8 {
+  if runner.is_launcher() { return runner.launch() }
+
   options = cli.read<Options>("whydiffer") catch e { return cli.report(e) }
   (exit_code, received) =
     sockets.until_signal([:int, :term, :hup], cleanup_time, () => run_or_explain(options))

@@ -1,11 +1,23 @@
 // Runs the build command once, within its time limit, and leaves none of its processes behind.
+//
+// When Stet starts a program in another folder, it makes a relative path such as ./build.sh
+// absolute, and a script would see the copy's path in its $0. So we start a *launcher* there, which
+// is this program under another name, and that replaces itself with the command as it was typed.
 import exec { Exec }
 import system
-import unix { ProcessControl }
+import unix { FileInfo, Process, ProcessControl }
 import ./problem { Problem }
 
 // How much of the end of a build's output is kept, to show why it failed.
 const log_tail_bytes = 2000
+
+const launcher_name = "whydiffer-launcher"
+
+// A launcher that can't start the command prints this, and then the words that follow the command's
+// name in the message. Its exit code won't do, since a build could exit with any.
+const not_started_mark = "\0not started"
+
+const not_runnable = " isn't a program, or a script with a #! line"
 
 pub data Job { program: Text, arguments: List<Text>, time_limit: Duration }
 
@@ -64,10 +76,11 @@ pub fn run(job: Job, folder: Str, temp: Str) -> Run {
     group: :tree(0s),
     env: [exec.Variable { name: "TMPDIR", value: temp }],
     settings: [exec.unset("OLDPWD")],  // It may name the source.
+    argv0: launcher_name,
   }
 
   var log_tail = List<u8>()
-  command = exec.any_program(job.program, job.arguments)
+  command = exec.any_program("/proc/self/exe", [job.program] + job.arguments)
   outcome = exec.run_streaming(command, start, timeout: job.time_limit, on_output: piece => {
     log_tail.extend(piece)
     if log_tail.size > log_tail_bytes { log_tail.remove_range(0, log_tail.size - log_tail_bytes) }
@@ -81,6 +94,11 @@ pub fn run(job: Job, folder: Str, temp: Str) -> Run {
 
   while Exec.reap() is :exited(_, _) | :killed(_, _) {}
 
+  if outcome.status == :exited(1) and log_tail.cut_bytes(not_started_mark) is (_, some(why)) {
+    ending = Ending.not_started("{job.program}{why.utf8_lossy().trim_end()}")
+    return Run { ending, log_tail: [], left_processes: false }
+  }
+
   ending = ending_of(job.program, outcome.status)
   Run { ending, log_tail, left_processes: ending == :succeeded and not outcome.complete }
 }
@@ -92,9 +110,26 @@ fn ending_of(program: Str, status: exec.ExitStatus) -> Ending {
     :killed(signal) => :killed(signal)
     :timed_out => :timed_out
     :needs_terminal => :needed_terminal
-    :not_runnable => :not_started("{program} isn't a program, or a script with a #! line")
+    :not_runnable => :not_started("{program}{not_runnable}")
     :canceled | :failed(:canceled) => fail Interrupted {}
     :failed(reason) => :not_started("{program}: {reason}")
     :too_large => panic("a build's output has no limit")
   }
+}
+
+pub fn is_launcher() -> Bool {
+  Process.program_name() is :ok(name) and name == launcher_name
+}
+
+// Replaces this program with the command in its arguments. Returns an exit code if it can't.
+pub fn launch() -> u8 {
+  words = Env.args().map(word => Text(word[..]))
+  [program, ..] = words else panic("a launcher is started with a command")
+  reason = exec.replace(exec.any_program(program, words[1..]))
+
+  // The system also calls a path invalid if it's too long, or a loop of links.
+  cause = FileInfo.take_cause(reason)?.name()
+  is_not_runnable = reason == :invalid and (cause is none or cause == "ENOEXEC")
+  Console.print(not_started_mark + if is_not_runnable { not_runnable } else { ": {reason}" })
+  1
 }
