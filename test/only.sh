@@ -1,0 +1,49 @@
+#!/bin/sh
+# --only compares what a path leads to, and the links on the way.
+set -eu
+. "$(dirname "$0")/helpers.sh"
+use_ordered_scratch
+make_source
+
+library='umask 022; pwd > libf.so.1.2; ln -s libf.so.1.2 libf.so.1; ln -s libf.so.1 libf.so; pwd > log'
+investigate 1 "$library" --only libf.so --only libf.so.1.2
+expect_findings 'Caused by path length: libf.so.1.2'
+investigate 1 "$library" --only libf.so
+expect_findings 'Caused by path length: libf.so.1.2'
+expect_exit 1 sh -c "$(sed -n 's/^  To reproduce: //p' out)"
+has out 'libf.so.1.2: contents differ'
+lacks out 'log:'
+rm -r "$scratch"/*
+
+absolute='umask 022; mkdir real; pwd > real/x; pwd > real/y; ln -s "$PWD/real" dist'
+investigate 1 "$absolute" --only dist
+expect_findings 'Caused by path length: dist real/x real/y'
+has out 'dist: link target differs'
+investigate 1 "$absolute" --only dist/x
+expect_findings 'Caused by path length: dist real/x'
+
+for target in missing /bin/sh result; do
+  investigate 2 "ln -s $target result" --only ./result
+  [ ! -s out ] || die "expected no report"
+  has err ./result
+  has err link
+done
+
+# With one file in the source, creation order can't take hold.
+rm -r app/src
+echo a > app/a
+cat > expected <<'EOF'
+Summary of 7 builds
+  file creation order (reversed): NOT TESTED
+    It never took hold: every folder listed its files in the same order. If any has two files, try --scratch on a tmpfs, such as /dev/shm.
+  timestamps (397 days earlier): passed
+  umask (007 instead of 022): passed
+  path length (65 bytes longer): passed
+Result: inconclusive. No difference was found, but not every variation took hold.
+EOF
+investigate 3 'umask 022; mkdir real; cp a real/x; pwd > real/y; ln -s real dist' --only dist/x
+diff expected out
+
+# A link further down is compared by its target alone.
+investigate 3 'umask 022; mkdir dist; pwd > log; ln -s ../log dist/log' --only dist
+diff expected out
