@@ -1,0 +1,161 @@
+// Builds that leave drawn files and links, with the disk itself to say where each path leads.
+import exec { FakeExec, FakeStreams, Script, Scripts }
+import file_details
+import io
+import system { Disks, FakeDisk, FileTime, any_path }
+import unix { FakeProcess, FileControl }
+import ./tree
+
+with Fs, Disk, Disks, FileInfo, FileControl = FakeDisk.new()
+with Exec, Scripts = FakeExec.new(), Net = FakeStreams.new()
+with Process, ProcessControl = FakeProcess.new()
+
+// The paths start at the copy's top. The last is in TMPDIR, which is never compared.
+table Place | path: Str {
+  lib       | "lib"
+  real      | "real"
+  x         | "real/x"
+  sub       | "real/sub"
+  dist      | "dist"
+  latest    | "latest"
+  beside    | "../beside"
+  hop       | "../../tmp/hop"
+}
+
+// COPY stands for the copy's absolute path.
+const targets = "lib lib/ real real/ dist dist/x latest x real/sub real/sub/../x dist/../lib . .. ../.. ../beside ../app/real ../../b/app/lib ../../tmp/hop COPY/real COPY/dist/x COPY/../beside /home/..COPY/lib /home/app missing/../lib"
+
+type Node = missing | file(Bool) | folder | link(u8)
+type Edits = List<(Place, Node)> where it.size <= 3
+
+fn link_to(target: Str) -> Node {
+  :link(u8(targets.words().list().find(target) else panic("it's one of the targets")))
+}
+
+fn layout(edits: [(Place, Node)]) -> Map<Place, Node> {
+  var nodes: Map<Place, Node> = Map.of_pairs([
+    (:lib, :file(false)),
+    (:real, :folder),
+    (:x, :file(false)),
+    (:sub, :folder),
+    (:dist, link_to("real")),
+    (:latest, link_to("dist/x")),
+    (:beside, :file(false)),
+    (:hop, link_to("COPY/real")),
+  ])
+
+  for (place, node) in edits { nodes[place] = node }
+  nodes
+}
+
+fn write_outputs(top: Str, nodes: Map<Place, Node>) {
+  io.save(any_path("{top}/log"), "")
+  for place, node in nodes {
+    if place is :x | :sub and nodes[:real] != :folder { continue }
+    at = "{top}/{place.path}"
+    match node {
+      :missing => {}
+      :file(contents) => io.save(any_path(at), "{contents}")
+      :folder => io.make_folders(any_path(at))
+      :link(choice) => {
+        choices = targets.words().list()
+        target = choices[Int(choice) % choices.size].replace("COPY", top)
+        (parent, some(name)) = at.cut_last('/') else panic("the path is absolute")
+        folder = io.Folder.open_to_edit(any_path(parent))
+        expect FileControl.any_link_in(target, folder.handle, name) == :done
+      }
+    }
+  }
+}
+
+// What someone who opens a path finds there. Real paths start at the folder that holds the copy.
+data View { end: Text, entries: Map<Text, Text> }
+
+// Returns none if `path` leads to nothing, or to somewhere that isn't the copy or beside it.
+fn view(top: Str, path: Str) -> View? {
+  holder = top.trim_suffix("/app")
+  real = io.real_path(any_path("{top}/{path}")) catch _ { return none }
+  end = try if real == holder { some("") } else { real.strip_prefix("{holder}/") }
+
+  folder = io.Folder.open_to_read(any_path(holder))
+  var entries = Map<Text, Text>()
+  for below, entry in tree.list_as_is(folder) {
+    if end != "" and below != end and not below.starts_with("{end}/") { continue }
+    entries[below] = if entry.kind == :file {
+      folder.read_text(below)
+    } else {
+      "{entry.kind} {entry.target}"
+    }
+  }
+
+  View { end, entries }
+}
+
+// Runs a build that writes `nodes`. Returns its differences, or none if it was trouble, and what
+// `path` led to when it ended.
+fn build(edit lab: Lab, path: Str, nodes: Map<Place, Node>) -> (List<Difference>?, View?) {
+  top = lab.scratch.copy_path(lab.source, baseline)
+  tasks.all(
+    () => some(lab.build(baseline).differences) catch Problem(_) { none },
+    () => {
+      _ = tasks.sleep(30s)
+      write_outputs(top, nodes)
+      view(top, path)
+    },
+  )
+}
+
+fn check_only(path: Str, first: Map<Place, Node>, second: Map<Place, Node>) {
+  Exec.register("/proc/self/exe", Script { steps: [:sleep(1m)] })
+  io.make_folders("/home/app")
+  source = Source.open("/home/app")
+  scratch = Scratch.create("/tmp", source, FileTime.of(Clock.now()))
+  job = Job { program: "make", arguments: [], time_limit: 1h }
+  plan = Plan { job, selection: Selection.new("app", [path]), pause: 0s }
+  var lab = Lab.new(source, scratch, plan)
+
+  // Until a path meets a link, lib/../out means out even if there's no folder named lib.
+  may_skip_a_name = path.contains("/../")
+
+  (accepted, first_view) = build(edit lab, path, first)
+  was = first_view else {
+    expect accepted is none or may_skip_a_name
+    return
+  }
+
+  expect accepted is not none
+  (found, now) = build(edit lab, path, second)
+  differences = found else panic("a later build is never trouble")
+  listed =
+    differences.filter_map(one => if one.subject is :output(at, _) { some(Text(at)) } else { none })
+  expect Set.of(differences.map(one => one.subject)).size == differences.size
+
+  // The harm: the path shows something else, and the builds are called the same.
+  if now != was and (now is not none or not may_skip_a_name) { expect not listed.is_empty() }
+
+  // What differs where the path ends is listed under its real path.
+  if now is some(same_place) and same_place.end == was.end {
+    for at in was.entries.keys() + same_place.entries.keys() {
+      expect listed.has(at) == (was.entries.get(at) != same_place.entries.get(at))
+    }
+  }
+
+  // Anything else that's listed is a link.
+  links = Place.all.filter(place => first[place] is :link(_) or second[place] is :link(_))
+  for at in listed {
+    expect was.end == ""
+      or "{at}/".starts_with("{was.end}/")
+      or links.any(place => plan.selection.display(at) == place.path)
+  }
+
+  if first == second { expect listed == [] }
+}
+
+test "--only compares just what a path leads to, and the links on the way" (
+  before: Edits,
+  between: Edits,
+) {
+  for path in "dist dist/x latest real ../beside dist/../lib real/sub/../x".words() {
+    check_only(path, layout(before), layout(before + between))
+  }
+}
