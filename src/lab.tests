@@ -1,6 +1,5 @@
 // Builds that leave drawn files and links, with the disk itself to say where each path leads.
 import exec { FakeExec, FakeStreams, Script, Scripts }
-import file_details
 import io
 import system { Disks, FakeDisk, FileTime, any_path }
 import unix { FakeProcess, FileControl }

@@ -7,7 +7,7 @@ pub type Plan =
   | refuse  // It leads to a folder above the source, and so to the source.
 
 // Linux gives up on a path after following this many links.
-const max_links_followed = 40
+pub const max_links_followed = 40
 
 // `source` is a real, absolute path, and `link` is the link's path below it. `target_of` takes an
 // absolute path, and returns none if that isn't a link.
@@ -76,6 +76,6 @@ pub fn names(path: Str) -> List<Text> {
   found
 }
 
-fn absolute(path: [Text]) -> Text { "/{path.join("/")}" }
+pub fn absolute(path: [Text]) -> Text { "/{path.join("/")}" }
 
-fn is_within(path: [Text], folder: [Text]) -> Bool { path.first_items(folder.size) == folder }
+pub fn is_within(path: [Text], folder: [Text]) -> Bool { path.first_items(folder.size) == folder }
