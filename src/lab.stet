@@ -4,7 +4,7 @@ import tasks
 import ./conditions { Changes, Factor, baseline }
 import ./history { Difference, Trial }
 import ./hold { Observed }
-import ./outputs { Selection }
+import ./outputs { Outputs, Selection }
 import ./problem { Problem }
 import ./runner { Interrupted, Job, Run }
 import ./scratch { Built, Scratch }
@@ -17,7 +17,7 @@ const varied_umask = 0o007
 
 pub data Plan { job: Job, selection: Selection, pause: Duration }
 
-type Reference { observed: Observed, built: Built }
+type Reference { observed: Observed, built: Built, compared: Outputs }
 
 pub type Lab {
   source: read Source,
@@ -53,35 +53,34 @@ pub fn Lab.build(edit self, changes: Changes) -> Trial {
       fail Problem { message: "the first build {describe_failure(run).join("\n")}" }
     }
 
-    built = @read_built(changes)
-    @plan.selection.check_written(copied, built.entries)
+    var built = @scratch.list_built(changes)
+    compared = @plan.selection.settle(@scratch.holder_path(changes), copied, built.entries)
+    built.read_digests(path => compared.has(path))
     @scratch.keep_as(changes, "first")
-    @first = Reference { observed, built }
+    @first = Reference { observed, built, compared }
   }
 
   first = @first else panic("the first build was just recorded")
   Trial {
     changes,
     extents: Map.of(Factor.all, factor => (factor, hold.extent(factor, first.observed, observed))),
-    differences: if @builds == 1 { [] } else { @differences(first.built, changes, run) },
+    differences: if @builds == 1 { [] } else { @differences(first, changes, run) },
     left_processes: run.left_processes,
   }
 }
 
-fn Lab.read_built(self, changes: Changes) -> Built {
-  @scratch.read_built(changes, path => @plan.selection.has(path))
-}
-
-fn Lab.differences(self, first: Built, changes: Changes, run: Run) -> List<Difference> {
+fn Lab.differences(self, first: Reference, changes: Changes, run: Run) -> List<Difference> {
   if run.ending != :succeeded {
     return [Difference { subject: :ending, detail: describe_failure(run) }]
   }
 
-  built = @read_built(changes)
-  @plan.selection.compare(first.entries, built.entries).map(((path, aspect)) => {
+  var built = @scratch.list_built(changes)
+  built.read_digests(path => first.compared.has(path))
+  found = first.compared.compare(first.built.entries, built.entries, @scratch.holder_path(changes))
+  found.map(((path, aspect)) => {
     Difference {
       subject: :output(path, aspect),
-      detail: outputs.describe(first, built, path, aspect),
+      detail: outputs.describe(first.built, built, path, aspect),
     }
   })
 }

@@ -6,44 +6,26 @@ import system { FileKind }
 import ./excerpt
 import ./links
 import ./problem { Problem }
+import ./routes
 import ./scratch { Built }
 import ./tree { Entry, Tree }
 
-// The paths that are compared, each with everything below it.
-pub type Selection { copy_name: Text, pub readonly roots: List<Text> }
+// The paths that the user chose. They start at the copy's top. With none, everything is compared.
+pub type Selection { copy_name: Text, given: List<Text> }
 
-// `given` has paths that start at the copy's top. With none, everything is compared.
 pub fn Selection.new(copy_name: Str, given: [Text]) -> Selection {
-  roots = if given.is_empty() {
-    [""].map(top => Text(top))
-  } else {
-    given.map(path => resolve(copy_name, path))
+  // Where a later `..` leads depends on the links that the build makes.
+  for path in given {
+    if path.starts_with("/") or links.names(path).first_items(2) == ["..", ".."] {
+      fail not_in_copy(path)
+    }
   }
 
-  Selection { copy_name, roots }
+  Selection { copy_name, given }
 }
 
-fn resolve(copy_name: Str, path: Str) -> Text {
-  outside = Problem {
-    message: "--only {path} has to be a relative path, in the source folder or beside it",
-  }
-
-  if path.starts_with("/") { fail outside }
-
-  var names: List<Text> = [copy_name]
-  for name in links.names(path) {
-    if name != ".." { names.push(name) } else if names.pop() is none { fail outside }
-  }
-
-  names.join("/")
-}
-
-pub fn Selection.has(self, path: Str) -> Bool { @roots.any(root => is_below(path, root)) }
-
-fn is_below(path: Str, root: Str) -> Bool {
-  if root.is_empty() { return not path.is_empty() }
-  rest = path.strip_prefix(root) else return false
-  rest.is_empty() or rest.starts_with("/")
+fn not_in_copy(path: Str) -> Problem {
+  Problem { message: "--only {path} has to be a relative path, in the source folder or beside it" }
 }
 
 // Returns `path` as the build would have written it.
@@ -51,18 +33,55 @@ pub fn Selection.display(self, path: Str) -> Text {
   if path == @copy_name { "." } else { path.strip_prefix("{@copy_name}/") else "../{path}" }
 }
 
+// Where a chosen path led in the first build. `path` is as it was spelled, or "" for everything.
+type Root { path: Text, links: List<Text>, end: Text }
+
+// The links on the way count just for themselves, and the end with everything below it.
+fn Root.has(self, path: Str) -> Bool { @links.has(path) or is_below(path, @end) }
+
+fn is_below(path: Str, root: Str) -> Bool {
+  if root.is_empty() { return not path.is_empty() }
+  rest = path.strip_prefix(root) else return false
+  rest.is_empty() or rest.starts_with("/")
+}
+
+// What's compared, by its real paths. Only a build can tell, so this comes from `Selection.settle`.
+pub type Outputs { roots: List<Root> }
+
+pub fn Outputs.has(self, path: Str) -> Bool { @roots.any(root => root.has(path)) }
+
+// Follows each path in the first build. `built` lists the folder at the absolute path `holder`, and
+// `copied` lists the copy as it was before that build.
+pub fn Selection.settle(self, holder: Str, copied: Tree, built: Tree) -> Outputs {
+  var roots = @given.map(path => @find_root(path, holder, built))
+  if roots.is_empty() { roots.push(Root { path: "", links: [], end: "" }) }
+  for root in roots { @check_written(root, copied, built) }
+  Outputs { roots }
+}
+
+fn Selection.find_root(self, given: Str, holder: Str, built: Tree) -> Root {
+  path = "{@copy_name}/{given}"
+  route = routes.follow(path, holder, built)
+  trouble = match route.end {
+    :at(end) => return Root { path, links: route.links, end }
+    :outside if route.links.is_empty() => fail not_in_copy(given)
+    :outside => "through a link to somewhere that's neither in the copy nor beside it"
+    :nothing => "through a link to nothing"
+    :endless => "into a loop of links"
+  }
+
+  fail Problem { message: "--only {given} leads {trouble}, so there's nothing to compare" }
+}
+
 // Comparing files that the build never wrote would pass whatever the build did, so each root needs
 // something in it that's new since `copied` was listed.
-pub fn Selection.check_written(self, copied: Tree, built: Tree) {
-  for root in @roots {
-    if built.any((path, entry) => is_below(path, root) and @was_written(copied, path, entry)) {
-      continue
-    }
+fn Selection.check_written(self, root: Root, copied: Tree, built: Tree) {
+  if built.any((path, entry) => root.has(path) and @was_written(copied, path, entry)) { return }
 
-    place = if root.is_empty() { "in its copy of the source" } else { "at {@display(root)}" }
-    fail Problem {
-      message: "the build wrote nothing {place}, so there's nothing to compare. Is the source already built?",
-    }
+  named = if root.links.is_empty() { root.end } else { root.path }
+  place = if named.is_empty() { "in its copy of the source" } else { "at {@display(named)}" }
+  fail Problem {
+    message: "the build wrote nothing {place}, so there's nothing to compare. Is the source already built?",
   }
 }
 
@@ -100,14 +119,33 @@ pub fn differing_aspects(was: read Entry?, now: read Entry?) -> List<Aspect> {
   aspects
 }
 
-pub fn Selection.compare(self, was: Tree, now: Tree) -> List<(Text, Aspect)> {
+// `was` is the first build, and `now` lists the folder at the absolute path `holder`.
+pub fn Outputs.compare(self, was: Tree, now: Tree, holder: Str) -> List<(Text, Aspect)> {
   var found = List<(Text, Aspect)>()
   for path in was.keys() + now.keys().filter(path => not was.has(path)) {
     if not @has(path) { continue }
     for aspect in differing_aspects(was.get(path), now.get(path)) { found.push((path, aspect)) }
   }
 
+  for root in @roots {
+    if root.detour(was, now, holder) is some(difference) { found.push_unique(difference) }
+  }
+
   found
+}
+
+// A path can lead elsewhere though its links and its end are as they were, as when a folder that it
+// backs out of by `..` has become a link. Returns the difference that stands for that.
+fn Root.detour(self, was: Tree, now: Tree, holder: Str) -> (Text, Aspect)? {
+  route = routes.follow(@path, holder, now)
+  if route.end == :at(@end) { return none }
+
+  is_reported = now.get(@end)?.kind != was.get(@end)?.kind
+    or @links.any(link => not differing_aspects(was.get(link), now.get(link)).is_empty())
+  if is_reported { return none }
+
+  if route.links.last_where(link => @links.has(link)) is some(link) { return (link, :target) }
+  (route.links.first() else panic("only a link can make a path lead elsewhere"), :kind)
 }
 
 table describe_kind(kind: FileKind?) -> Str {
@@ -131,6 +169,9 @@ pub fn describe(was: Built, now: Built, path: Str, aspect: Aspect) -> List<Text>
     ]
     :mode => [
       "mode was {was.entries[path].mode.to_radix(8, 4)}, is {now.entries[path].mode.to_radix(8, 4)}",
+    ]
+    :target if was.entries[path].target == now.entries[path].target => [
+      "link target reads the same, but leads elsewhere",
     ]
     :target => [
       "link target differs",

@@ -5,6 +5,8 @@ fn entry(kind: FileKind, inode: Int = 1) -> Entry {
   Entry { kind, mode: 0o644, stamp: tree.Stamp { inode, size: 0, modified: time, changed: time } }
 }
 
+fn link_to(target: Str, inode: Int = 1) -> Entry { Entry { ..entry(:link, inode), target } }
+
 fn sample_build() -> Tree {
   Map.of_pairs([
     ("", entry(:folder)),
@@ -14,11 +16,18 @@ fn sample_build() -> Tree {
   ])
 }
 
+const holder = "/work/b"
+
+// What `given` selects, if the build wrote all of `built`.
+fn settled(given: [Text], built: Tree) -> Outputs {
+  Selection.new("app", given).settle(holder, Tree(), built)
+}
+
 test "compares presence, kind, contents, mode and link target, but not times or inodes" {
-  everything = Selection.new("app", [])
+  everything = settled([], sample_build())
   var later = sample_build()
   later["app/out"] = entry(:file, inode: 2)
-  expect everything.compare(sample_build(), later) == []
+  expect everything.compare(sample_build(), later, holder) == []
 
   later["app/out"] = Entry { ..entry(:file), mode: 0o755, digest: [1; 32] }
   later["app/latest"] = Entry { ..entry(:link), target: "v2" }
@@ -29,17 +38,18 @@ test "compares presence, kind, contents, mode and link target, but not times or 
     ("app/latest", :target),
     ("app.deb", :kind),
   ]
-  expect everything.compare(sample_build(), later) == expected
-  expect everything.compare(later, sample_build()) == expected
-  expect Selection.new("app", ["../app.deb"]).compare(sample_build(), later) == expected[3..]
+  expect everything.compare(sample_build(), later, holder) == expected
+  expect everything.compare(later, sample_build(), holder) == expected
+  expect settled(["../app.deb"], later).compare(later, sample_build(), holder) == expected[3..]
   expect differing_aspects(entry(:file), entry(:link)) == [:kind]
 }
 
 test "a selection covers whole names, however they're spelled" {
-  selection = Selection.new("app", [each("out", "./out/", "lib/../out", "../app/out")])
+  selection = settled([each("out", "./out/", "lib/../out", "../app/out")], sample_build())
   expect selection.has("app/out") and selection.has("app/out/a")
   expect not selection.has("app/output") and not selection.has("app")
   expect Selection.new("app", [each("/out", "../../out")]) fails Problem { .. }
+  expect settled(["lib/../../../out"], sample_build()) fails Problem { .. }
 }
 
 test "paths are shown from the copy's top" {
@@ -48,14 +58,56 @@ test "paths are shown from the copy's top" {
 }
 
 test "a build has to write something at each selected path" {
-  copied: Tree =
-    Map.of_pairs([("", entry(:folder)), ("out", entry(:file)), ("latest", entry(:link))])
+  copied: Tree = Map.of_pairs([
+    ("", entry(:folder)),
+    ("out", entry(:file)),
+    ("latest", entry(:link)),
+    ("old", entry(:file)),
+  ])
   var built = sample_build()
+  built["app/old"] = entry(:file)
+  built["app/latest"] = link_to("old")
   built["app"] = entry(:folder, inode: 2)
-  expect Selection.new("app", []).check_written(copied, built) fails Problem { .. }
+  expect Selection.new("app", []).settle(holder, copied, built) fails Problem { .. }
 
   built["app/out"] = entry(:file, inode: 2)
-  Selection.new("app", []).check_written(copied, built)
+  _ = Selection.new("app", []).settle(holder, copied, built)
   expect Selection.new("app", ["out", each("latest", "typo")])
-    .check_written(copied, built) fails Problem { .. }
+    .settle(holder, copied, built) fails Problem { .. }
+}
+
+test "it's enough to write a link on the way, or something where the path ends" {
+  copied: Tree =
+    Map.of_pairs([("", entry(:folder)), ("out", entry(:file)), ("latest", link_to("out"))])
+  var built = sample_build()
+  built["app/latest"] = link_to("out")
+  selection = Selection.new("app", ["latest"])
+  expect selection.settle(holder, copied, built) fails Problem {
+    message: "the build wrote nothing at latest, so there's nothing to compare. Is the source already built?",
+  }
+
+  built[each("app/latest", "app/out")].stamp.inode = 2
+  expect selection.settle(holder, copied, built) succeeds
+}
+
+test "the first build settles where a path leads" {
+  var first = sample_build()
+  first["app/latest"] = link_to("out")
+  first["app/other"] = entry(:file)
+  var later = copy first
+  later["app/latest"] = link_to(each("other", "gone", "latest"))
+  later["app/other"].digest = [1; 32]
+  expect settled(["latest"], first).compare(first, later, holder) == [("app/latest", :target)]
+}
+
+test "a path that leads elsewhere differs, even if its links read the same" {
+  var first = sample_build()
+  first["app/latest"] = link_to("lib/../out")
+  for folder in ["app/lib", "app/old", "app/old/lib"] { first[folder] = entry(:folder) }
+  first["app/old/out"] = entry(:file)
+  var later = copy first
+  later["app/lib"] = link_to("old/lib")
+  expect settled(["latest", "./latest"], first).compare(first, later, holder)
+    == [("app/latest", :target)]
+  expect settled(["lib/../out"], first).compare(first, later, holder) == [("app/lib", :kind)]
 }

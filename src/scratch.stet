@@ -55,8 +55,10 @@ fn holder(changes: Changes) -> Text {
   if changes.path { "work/b{"_".repeat(path_padding)}" } else { "work/b" }
 }
 
+pub fn Scratch.holder_path(self, changes: Changes) -> Text { "{@path}/{holder(changes)}" }
+
 pub fn Scratch.copy_path(self, source: Source, changes: Changes) -> Text {
-  "{@path}/{holder(changes)}/{source.name}"
+  "{@holder_path(changes)}/{source.name}"
 }
 
 pub fn Scratch.temp_path(self) -> Text { "{@path}/{temp}" }
@@ -129,22 +131,24 @@ pub fn Scratch.probe_umask(self) -> Int {
 // What a build left in its copy and beside it.
 pub data Built { folder: io.Folder, entries: Tree }
 
-// Reads the digest of each file that `is_wanted`. Entries have the modes that the build gave them,
-// though any that would keep us out is then opened up.
-pub fn Scratch.read_built(self, changes: Changes, is_wanted: fn(Str) -> Bool) -> Built {
+// Entries have the modes that the build gave them, though any that would keep us out is then opened
+// up, here or by `read_digests`.
+pub fn Scratch.list_built(self, changes: Changes) -> Built {
   folder = @root.subfolder(holder(changes))
-  var entries = list_unlocking(folder)
-  for path, edit entry in entries {
+  entries = list_unlocking(folder)
+  Built { folder, entries }
+}
+
+pub fn Built.read_digests(edit self, is_wanted: fn(Str) -> Bool) {
+  for path, edit entry in @entries {
     if entry.kind != :file or not is_wanted(path) { continue }
-    file = folder.open(path) catch io.Error { reason: :denied, .. } {
-      file_details.set_metadata(folder, path, mode: entry.mode | 0o400)
-      folder.open(path)
+    file = @folder.open(path) catch io.Error { reason: :denied, .. } {
+      file_details.set_metadata(@folder, path, mode: entry.mode | 0o400)
+      @folder.open(path)
     }
 
     entry.digest = tree.digest_of(file)
   }
-
-  Built { folder, entries }
 }
 
 fn list_unlocking(folder: io.Folder) -> Tree {

@@ -67,7 +67,8 @@ test "whatever modes a build leaves, they're read, and nothing reaches the next 
     file_details.set_metadata(scratch.root, folder, mode: 0)
   }
 
-  built = scratch.read_built(baseline, _ => true)
+  var built = scratch.list_built(baseline)
+  built.read_digests(_ => true)
   expect built.entries["app/out"].mode == 0 and built.entries["app/out/secret"].mode == 0
   expect built.entries["app/out/secret"].digest is not none
 

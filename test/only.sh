@@ -22,6 +22,11 @@ has out 'dist: link target differs'
 investigate 1 "$absolute" --only dist/x
 expect_findings 'Caused by path length: dist real/x'
 
+# The link reads the same in every build, but a longer path leaves it dangling.
+investigate 1 'umask 022; touch real; ln -s ../../b/app/real dist' --only dist
+expect_findings 'Caused by path length: dist'
+has out 'dist: link target reads the same, but leads elsewhere'
+
 for target in missing /bin/sh result; do
   investigate 2 "ln -s $target result" --only ./result
   [ ! -s out ] || die "expected no report"
