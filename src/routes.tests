@@ -37,8 +37,14 @@ test "a link may leave and come back" {
 }
 
 test "a link leads to nothing if the system couldn't follow it" {
-  target = each("gone", "gone/../real", "real/x/", "real/x/..", "/gone/../work/b/app", "/denied/x")
-  Fs.denied = ["/denied/x"]
+  target = each("gone", "gone/../real", "real/x/", "real/x/..", "/gone/../work/b/app")
+  expect followed("dist", [("dist", target)]).end == :nothing
+}
+
+test "a link to a place that can't be looked at leads to nothing, and isn't an error" {
+  io.make_folders("/locked/in")
+  file_details.set_metadata(io.Folder.open_to_edit("/locked"), "", mode: 0)
+  target = each(Text("/locked/in"), "/{"n".repeat(300)}")
   expect followed("dist", [("dist", target)]).end == :nothing
 }
 
