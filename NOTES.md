@@ -1,10 +1,7 @@
 # Notes
 
 ## Open questions about the spec
-- **Does "timestamps" include the clock?** Here it means the modification times of the source's files. The clock can't be changed back, so it could never be blamed by the spec's rule. An output that holds the time of its build is reported as varying on its own.
-- **Does "umask" include the one that the source was unpacked with?** Here it's the build's umask alone. Every copy has the source's own modes.
-- **What is the build's output?** The spec names no output folder, so it's everything in the copy, and beside it, once the build has ended. The user can narrow that.
-- **Must the source be safe from a build that goes looking for it?** A build runs with the user's rights and no sandbox. The program gives it no way to the source that it knows of, and stops with an error if the source changes anyway.
+- **Is `--only dist/x` trouble if the build wrote the link dist, but there's no x where it leads?** Here it is, as a path that leads through a link to nothing. Comparing the link alone would let a misspelled name pass.
 
 ## Rules that must always hold
 1. A cause is blamed only if changing it produced the difference and changing it back removed it.
@@ -14,10 +11,19 @@
 5. My source folder stays untouched.
 6. No build runs past its time limit, and nothing that it started is still running when the next begins.
 7. A difference that whydiffer's own way of starting my command would make is never reported as my build's.
+8. A run is never called reproducible if the file or folder that an `--only` path leads to differed between its builds.
 
 ## Other rules that a user would notice
+- "Timestamps" are the modification times of the source's files, and not the clock. An output that holds the time of its build is reported as varying on its own, if the time shows a change during the run.
+- "Umask" is the build's alone. Every copy has the source's own modes.
+- The output is everything in the copy, and beside it, once the build has ended, unless `--only` narrows it.
+- A build runs with the user's rights and no sandbox. The program gives it no way to the source that it knows of, and stops with an error if the source changes anyway.
+- The command sees its own name and arguments as if it were typed in the copy's top folder, where relative entries of PATH start too. A script needs a #! line.
 - An output's presence and kind, contents, mode and link target are judged separately. Its times, owner and extended attributes aren't compared.
-- The first build has to succeed, and to write something at each compared path. Otherwise the run is trouble and not a pass.
+- The first build has to succeed, and to write something at each compared path. Otherwise the run is trouble and not a pass. For a path with links, it's enough to write one of them, or something where the path ends.
+- Up to its first link, an `--only` path is taken as it's spelled, so `lib/../out` is `out` even if there's no lib. From there on it's followed as the system would.
+- A link may lead out of the copy and back. Links that it passes out there are read but not compared.
+- If an `--only` path leads elsewhere in a later build though its links read the same, that's still a difference in a link's target. If it had no link, the name that became one differs in kind.
 - A later build that fails or runs out of time is a difference in "the build itself", and is traced like any other. Its files aren't compared.
 - An output that both differed and matched under the same conditions isn't blamed on anything.
 - Once a cause is found for an output, larger combinations that include it aren't reported for that output. A combination isn't tried if a larger one made no difference.
