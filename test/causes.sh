@@ -1,25 +1,22 @@
 #!/bin/sh
-# Real builds, whose differences have known causes.
+# Real builds, whose differences have known causes. Creation order is in order.sh.
 set -eu
 . "$(dirname "$0")/helpers.sh"
-use_ordered_scratch
+use_each_scratch
 make_source
 
-investigate 0 'umask 022; cat src/* > all'
-expect_findings
-has out 'Summary of 7 builds'
-[ "$(grep -c ': passed$' out)" = 4 ] || die "expected four passes"
+investigate $no_difference 'umask 022; cat src/* > all'
+expect_passes
 
-investigate 1 'touch mode; umask 022; ls -U src > list; stat -c %Y src/a > time; ln -s "$PWD" link'
-expect_findings 'Caused by file creation order: list' 'Caused by timestamps: time' \
-  'Caused by umask: mode' 'Caused by path length: link'
+investigate 1 'touch mode; umask 022; stat -c %Y src/a > time; ln -s "$PWD" link'
+expect_findings 'Caused by timestamps: time' 'Caused by umask: mode' 'Caused by path length: link'
 has out 'mode: mode was 0644, is 0660'
 has out 'link: link target differs'
 
-# One archive with two causes, and the usual fixes for them.
-investigate 1 'umask 022; tar cf ../app.tar src'
-expect_findings 'Caused by file creation order: ../app.tar' 'Caused by timestamps: ../app.tar'
-investigate 0 'umask 022; tar --sort=name --mtime=@0 -cf ../app.tar src'
+# The special bits are part of a mode.
+investigate 1 'mask=$(umask); umask 022; touch tool; [ $mask = 0022 ] || chmod u+s tool'
+expect_findings 'Caused by umask: tool'
+has out 'tool: mode was 0644, is 4644'
 
 long_path='[ "${PWD#*/b_}" != "$PWD" ]'
 investigate 1 "mkdir -m 755 out; if [ \$(umask) = 0007 ] && $long_path; then touch out/both; fi"
@@ -30,18 +27,18 @@ expect_exit 1 "$PROGRAM" --scratch "$scratch" app sh -c 'date +%s > stamp'
 expect_findings 'Varies on its own, under identical conditions: stamp' 'Caused by umask: stamp'
 lacks out passed
 
-# This differs in the third build alone, which is the first with another creation order.
-investigate 1 "umask 022; echo >> '$PWD/count'; wc -l < '$PWD/count' | grep -cx 3 > fluke; true"
+# This differs in the fourth build alone, which is the first with other timestamps.
+investigate 1 "umask 022; echo >> '$PWD/count'; wc -l < '$PWD/count' | grep -cx 4 > fluke; true"
 expect_findings \
-  "Unexplained: seen with file creation order changed, but that couldn't be confirmed as the cause: fluke"
-has out 'file creation order (reversed): UNCLEAR'
+  "Unexplained: seen with timestamps changed, but that couldn't be confirmed as the cause: fluke"
+has out 'timestamps (397 days earlier): UNCLEAR'
 
 investigate 1 "umask 022; touch made; if $long_path; then echo name too long >&2; exit 7; fi"
 expect_findings 'Caused by path length: the build itself'
 has out 'failed with exit code 7'
 has out '| name too long'
 
-investigate 0 'umask 022; echo $$ > log; cat src/* > all' --only all
+investigate $no_difference 'umask 022; echo $$ > log; cat src/* > all' --only all
 
 # Names needn't be text.
 touch "app/$(printf 'bad\377')"

@@ -2,7 +2,7 @@
 # A build's command runs as it would if it were typed in the copy's top folder.
 set -eu
 . "$(dirname "$0")/helpers.sh"
-use_ordered_scratch
+use_each_scratch
 mkdir -p app/tools
 touch app/README app/tools/README
 
@@ -12,9 +12,8 @@ whydiffer() { "$PROGRAM" --scratch "$scratch" --pause 0s "$@"; }
 
 for script in ./build.sh tools/gen; do
   write_script $script 'echo "Generated by $0" > out'
-  expect_exit 0 whydiffer app $script
-  has out 'Summary of 7 builds'
-  [ "$(grep -c ': passed$' out)" = 4 ] || die "expected four passes"
+  expect_exit $no_difference whydiffer app $script
+  expect_passes
 
   expect_exit 0 whydiffer --replay path app $script
   for build in first second; do

@@ -23,24 +23,74 @@ expect_findings() {
   [ "$found" = "$(printf '%s\n' "$@")" ] || die "unexpected findings: $found"
 }
 
-# Whether the folder $1 lists names according to the order in which they were made.
+# Prints the command that the report gives to reproduce its one finding.
+reproduction() { sed -n '/^  To reproduce: /,/^$/p' out | sed 's/^  To reproduce: //'; }
+
+# Whether the folder $1 lists names according to the order in which they were made. There are enough
+# names that a file system which shuffles each folder won't pass by luck.
 follows_creation_order() {
   probe=$(mktemp -d -p "$1") || return 1
   mkdir "$probe/1" "$probe/2"
-  (cd "$probe" && touch 1/a 1/b 1/c 2/c 2/b 2/a)
-  one=$(ls -U "$probe/1") two=$(ls -U "$probe/2")
+  (cd "$probe/1" && touch a b c d e f g h i j && cd ../2 && touch j i h g f e d c b a)
+  one=$(ls -U "$probe/1") two=$(ls -U "$probe/2" | tac)
   rm -r "$probe"
-  [ "$one" != "$two" ]
+  [ "$one" = "$two" ]
+}
+
+# Whether programs can be run from the folder $1. Containers often forbid that in /dev/shm.
+runs_programs() {
+  probe=$(mktemp -p "$1") || return 1
+  chmod +x "$probe"
+  [ -x "$probe" ] && answer=0 || answer=1
+  rm "$probe"
+  return $answer
+}
+
+# Makes $scratch in the folder $1. A run there that finds no difference exits with $no_difference,
+# and $passes of its variations pass.
+use_scratch_in() {
+  scratch=$(mktemp -d -p "$1")
+  trap 'rm -rf "$scratch"' EXIT
+  if follows_creation_order "$1"; then no_difference=0 passes=4; else no_difference=3 passes=3; fi
+}
+
+# Runs the rest of the script with $scratch in the working folder, and again on a tmpfs if there's
+# one. It's never skipped, so it suits whatever doesn't depend on creation order.
+use_each_scratch() {
+  if [ -n "${SCRATCH_PLACE:-}" ]; then
+    use_scratch_in "$SCRATCH_PLACE"
+    return
+  fi
+
+  rerun_with_scratch_in "$PWD"
+  if runs_programs /dev/shm; then rerun_with_scratch_in /dev/shm; fi
+  exit 0
+}
+
+rerun_with_scratch_in() {
+  echo "With the scratch folder in $1:"
+  (cd "$(mktemp -d -p "$PWD")" && SCRATCH_PLACE=$1 sh "$0")
 }
 
 # Makes $scratch on a file system where all four variations take hold, or skips the script.
 use_ordered_scratch() {
-  if ! follows_creation_order /dev/shm; then
-    echo "needs a tmpfs at /dev/shm" > "$SKIP_FILE"
-    exit 0
-  fi
-  scratch=$(mktemp -d -p /dev/shm)
-  trap 'rm -rf "$scratch"' EXIT
+  for place in /dev/shm "$PWD"; do
+    if follows_creation_order "$place"; then
+      use_scratch_in "$place"
+      return
+    fi
+  done
+
+  echo "needs a file system that lists names by creation order, such as a tmpfs" > "$SKIP_FILE"
+  exit 0
+}
+
+# Checks the report of a run that found no difference.
+expect_passes() {
+  expect_findings
+  has out 'Summary of 7 builds'
+  [ "$(grep -c ': passed$' out)" = $passes ] || die "expected $passes passes"
+  [ $passes = 4 ] || has out 'file creation order (reversed): NOT TESTED'
 }
 
 make_source() {

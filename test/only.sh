@@ -2,7 +2,7 @@
 # --only compares what a path leads to, and the links on the way.
 set -eu
 . "$(dirname "$0")/helpers.sh"
-use_ordered_scratch
+use_each_scratch
 make_source
 
 library='umask 022; pwd > libf.so.1.2; ln -s libf.so.1.2 libf.so.1; ln -s libf.so.1 libf.so; pwd > log'

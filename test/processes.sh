@@ -2,7 +2,7 @@
 # Builds are stopped at their time limit, and nothing that one starts is there for the next.
 set -eu
 . "$(dirname "$0")/helpers.sh"
-use_ordered_scratch
+use_each_scratch
 make_source
 export PIDS="$PWD/pids"
 : > pids
@@ -26,7 +26,7 @@ setsid sh -c 'sleep 60 > /dev/null 2>&1 & echo $! >> "$PIDS"'
 echo $! >> "$PIDS"
 END
 
-investigate 0 'sh litter.sh'
+investigate $no_difference 'sh litter.sh'
 has out 'processes were left running by 7 builds'
 expect_all_stopped
 

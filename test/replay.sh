@@ -2,21 +2,20 @@
 # The commands in a report do reproduce its differences.
 set -eu
 . "$(dirname "$0")/helpers.sh"
-use_ordered_scratch
+use_each_scratch
 make_source
 
 investigate 1 "mkdir -m 755 dist; echo \$\$ > log
-  ls -U src > 'dist/the list'; chmod 644 dist/*" --only dist --timeout 90s
-expect_findings "Caused by file creation order: 'dist/the list'"
-command=$(sed -n '/^  To reproduce: /,/^$/p' out | sed 's/^  To reproduce: //')
+  umask > 'dist/the mask'; chmod 644 dist/*" --only dist --timeout 90s
+expect_findings "Caused by umask: 'dist/the mask'"
 
-expect_exit 1 sh -c "cd / && $command"
-has out 'Differences with file creation order changed'
-has out "'dist/the list': contents differ from line 1"
+expect_exit 1 sh -c "cd / && $(reproduction)"
+has out 'Differences with umask changed'
+has out "'dist/the mask': contents differ from line 1"
 lacks out 'log:'
 for build in first second; do has out "$(echo "$scratch"/*/$build/app)"; done
-[ "$(tac "$scratch"/*/first/app/dist/*)" = "$(cat "$scratch"/*/second/app/dist/*)" ] ||
-  die "expected the kept lists to be each other's reverse"
+has "$scratch"/*/first/app/dist/* 0022
+has "$scratch"/*/second/app/dist/* 0007
 
 expect_exit 0 "$PROGRAM" --replay timestamps,path --scratch "$scratch" --pause 0s app touch made
 has out 'No difference with timestamps + path length changed'

@@ -2,7 +2,7 @@
 # The source stays untouched, and no build sees what another left.
 set -eu
 . "$(dirname "$0")/helpers.sh"
-use_ordered_scratch
+use_each_scratch
 make_source
 mkdir vendor
 echo zlib > vendor/z
@@ -16,13 +16,13 @@ mkfifo app/pipe
 describe_source() { find app -printf '%p %y %m %i %s %T@ %C@ %l\n' | sort; cat app/src/*; }
 describe_source > before
 
-investigate 0 'set -e; umask 022; cat vendor/z > z
+investigate $no_difference 'set -e; umask 022; cat vendor/z > z
   for file in absolute dangling climbing/c hard; do echo changed >> $file; done
   grep -q changed src/a; chmod 600 src/b; rm -r src'
 has out 'the link absolute points to src/a'
 has out 'the copies leave out pipe'
 
-investigate 0 'set -e; umask 022; mkdir once ../once ../../once "$TMPDIR/once"'
+investigate $no_difference 'set -e; umask 022; mkdir once ../once ../../once "$TMPDIR/once"'
 
 # Root needs no permissions, so it gives up that right for this run.
 drop=
@@ -36,8 +36,10 @@ fi
 
 # Two runs at once each keep to their own copies.
 "$PROGRAM" --scratch "$scratch" app sh -c 'umask 022; echo 1 >> made' > other 2>&1 &
-expect_exit 0 "$PROGRAM" --scratch "$scratch" app sh -c 'umask 022; echo 2 >> made'
-wait $! || die "the other run failed: $(cat other)"
+expect_exit $no_difference "$PROGRAM" --scratch "$scratch" app sh -c 'umask 022; echo 2 >> made'
+code=0
+wait $! || code=$?
+[ $code = $no_difference ] || die "the other run exited with $code: $(cat other)"
 
 expect_exit 2 "$PROGRAM" --scratch app/src app touch made
 has err 'inside the source'
