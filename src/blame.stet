@@ -26,9 +26,7 @@ pub fn is_erratic(samples: [Sample]) -> Bool {
 // Counts the times that `suspect` produced the difference and the very next build, with everything
 // changed back, didn't have it.
 pub fn reversals(samples: [Sample], suspect: Changes) -> Int {
-  claim if result > 0 {
-    any at in 1..samples.size { is_reversal(samples, at, suspect) }
-  }
+  claim result == reversal_count(samples, suspect)
 
   var count = 0
   for at in 1..samples.size {
@@ -49,6 +47,10 @@ spec fn is_reversal(samples: [Sample], at: Int, suspect: Changes) -> Bool {
     and samples[at].reading == :same
 }
 
+spec fn reversal_count(samples: [Sample], suspect: Changes) -> Int {
+  range_list(0, samples.size).count(at => is_reversal(samples, at, suspect))
+}
+
 // Whether `suspect` showed the difference, and no build so far rules it out as the cause.
 pub fn is_suspect(samples: [Sample], suspect: Changes) -> Bool {
   saw(samples, suspect, :different) and not is_erratic(samples) and samples.all(sample => {
@@ -60,8 +62,36 @@ pub fn is_suspect(samples: [Sample], suspect: Changes) -> Bool {
   })
 }
 
+// The evidence that it takes to blame a difference on changing all of `suspect` at once.
+pub spec fn bears_out(samples: [Sample], suspect: Changes, rounds: Int) -> Bool {
+  // Changing it produced the difference and changing it back removed it, once for each round.
+  reversal_count(samples, suspect) >= rounds
+    // Every build with it differed, and none with only a part of it did.
+    and (every sample in samples {
+      if suspect.includes(sample.changes) {
+        (sample.reading == :different) == (sample.changes == suspect)
+      }
+    })
+    // No conditions gave both answers.
+    and (every one in samples {
+      every other in samples {
+        if one.changes == other.changes and one.reading == :different { other.reading != :same }
+      }
+    })
+    // Without any one of its factors, the difference was gone.
+    and every factor: Factor {
+      if suspect.has(factor) {
+        any sample in samples {
+          sample.changes == suspect.without(factor) and sample.reading == :same
+        }
+      }
+    }
+}
+
 // Whether the difference is blamed on changing all of `suspect` at once.
 pub fn is_cause(samples: [Sample], suspect: Changes, rounds: Rounds) -> Bool {
+  claim result == bears_out(samples, suspect, rounds)
+
   // Changing it produced the difference every time, and changing it back removed it.
   claim if result {
     any at in 1..samples.size { is_reversal(samples, at, suspect) }
@@ -109,7 +139,7 @@ pub data Verdict { label: Label, changes: Changes }
 pub fn judge(samples: [Sample], in_effect: Changes, rounds: Rounds) -> List<Verdict> {
   claim every verdict in result {
     if verdict.label == :caused {
-      is_cause(samples, verdict.changes, rounds) and in_effect.includes(verdict.changes)
+      bears_out(samples, verdict.changes, rounds) and in_effect.includes(verdict.changes)
     }
   }
 
@@ -120,17 +150,27 @@ pub fn judge(samples: [Sample], in_effect: Changes, rounds: Rounds) -> List<Verd
     }
   }
 
-  claim every verdict in result { saw(samples, verdict.changes, :different) }
+  claim every verdict in result {
+    any sample in samples {
+      sample.changes == verdict.changes and sample.reading == :different
+    }
+  }
 
   // A cause that the builds bear out is blamed, and isn't left unexplained.
   claim every verdict in result {
     if verdict.label == :unexplained {
-      not (in_effect.includes(verdict.changes) and is_cause(samples, verdict.changes, rounds))
+      not (in_effect.includes(verdict.changes) and bears_out(samples, verdict.changes, rounds))
     }
   }
 
   claim (any verdict in result { verdict.label == :varies_on_its_own })
     == any sample in samples { sample.changes == baseline and sample.reading == :different }
+
+  // What varies on its own gets that verdict alone, and nothing else is put down to the baseline.
+  claim every verdict in result {
+    (verdict.label == :varies_on_its_own) == (verdict.changes == baseline)
+      and (verdict.changes != baseline or result.size == 1)
+  }
 
   if varies_on_its_own(samples) {
     return [Verdict { label: :varies_on_its_own, changes: baseline }]
