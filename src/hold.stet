@@ -12,6 +12,12 @@ pub data Observed {
 }
 
 pub fn observe(copied: Tree, new_folder_mode: Int, path: Str) -> Observed {
+  // No folder that has an order, and no entry's time, is left out of the evidence.
+  claim result.listings
+    == copied.values().map(entry => entry.listing).filter(listing => listing.size > 1)
+  claim result.times == copied.values().map(entry => entry.stamp.modified)
+  claim result.new_folder_mode == new_folder_mode and result.path_length == path.size
+
   var listings = List<List<Text>>(), times = List<FileTime>()
   for _, entry in copied {
     if entry.listing.size > 1 { listings.push(entry.listing) }
@@ -24,8 +30,36 @@ pub fn observe(copied: Tree, new_folder_mode: Int, path: Str) -> Observed {
 // How widely a factor differed from the first build.
 pub type Extent = nowhere | partly | everywhere
 
+pub spec fn held_still(factor: Factor, first: Observed, later: Observed) -> Bool {
+  match factor {
+    :order => first.listings == later.listings
+    :timestamps => first.times == later.times
+    :umask => first.new_folder_mode == later.new_folder_mode
+    :path => first.path_length == later.path_length
+  }
+}
+
+pub spec fn moved_everywhere(factor: Factor, first: Observed, later: Observed) -> Bool {
+  match factor {
+    :order => all_moved(first.listings, later.listings)
+    :timestamps => all_moved(first.times, later.times)
+    :umask => first.new_folder_mode != later.new_folder_mode
+    :path => first.path_length != later.path_length
+  }
+}
+
+// With nothing to move, as when no folder has two names, a variation hasn't taken hold.
+spec fn all_moved<T: Exact + Equal>(first: [T], later: [T]) -> Bool {
+  first.size > 0
+    and first.size == later.size
+    and every at in 0..first.size { first[at] != later[at] }
+}
+
 // Both are of copies of the same source.
 pub fn extent(factor: Factor, first: Observed, later: Observed) -> Extent {
+  claim (result == :nowhere) == held_still(factor, first, later)
+  claim (result == :everywhere) == moved_everywhere(factor, first, later)
+
   match factor {
     :order => extent_among(first.listings, later.listings)
     :timestamps => extent_among(first.times, later.times)
@@ -36,9 +70,15 @@ pub fn extent(factor: Factor, first: Observed, later: Observed) -> Extent {
 
 fn extent_among<T: Equal>(first: [T], later: [T]) -> Extent {
   require first.size == later.size
+  claim (result == :nowhere) == (first == later)
+  claim (result == :everywhere) == all_moved(first, later)
 
   var moved = 0
   for at, value in first {
+    invariant 0 <= moved <= at
+    invariant (moved == 0) == every done in 0..at { first[done] == later[done] }
+    invariant (moved == at) == every done in 0..at { first[done] != later[done] }
+
     if value != later[at] { moved += 1 }
   }
 
@@ -61,9 +101,11 @@ pub fn assess(attempts: [Attempt]) -> Hold {
       attempt.extent == if attempt.was_changed { Extent.everywhere } else { Extent.nowhere }
     })
 
-  claim if result == :partial {
-    every attempt in attempts { attempt.was_changed == (attempt.extent != :nowhere) }
-  }
+  // It can be a cause if it was tried, and moved somewhere when it was meant to and at no other
+  // time.
+  claim (result is :full | :partial)
+    == ((any attempt in attempts { attempt.was_changed })
+      and every attempt in attempts { attempt.was_changed == (attempt.extent != :nowhere) })
 
   if attempts.any(one => not one.was_changed and one.extent != :nowhere) { return :uncontrolled }
   if not attempts.any(one => one.was_changed) { return :missed }
