@@ -21,9 +21,49 @@ pub data Trial {
   left_processes: Bool = false,
 }
 
+pub spec fn Trial.shows(self, subject: Subject) -> Bool { is_among(@differences, subject) }
+
+spec fn is_among(differences: [Difference], subject: Subject) -> Bool {
+  any difference in differences { difference.subject == subject }
+}
+
+// A build says nothing about an output if it failed, or if that output is missing or of another
+// kind.
+pub spec fn Trial.reading(self, subject: Subject) -> Reading {
+  if @shows(subject) { return :different }
+  match subject {
+    :ending => :same
+    :output(path, _) => if @shows(:ending) or @shows(:output(path, :kind)) {
+      :unknown
+    } else {
+      :same
+    }
+  }
+}
+
+// What each build says about `subject`, in order.
+pub spec fn samples_in(trials: [Trial], subject: Subject) -> [Sample] {
+  trials.map(trial => Sample { changes: trial.changes, reading: trial.reading(subject) })
+}
+
+// Whether `factor` was tried, and moved when it was meant to and at no other time.
+pub spec fn took_hold(trials: [Trial], factor: Factor) -> Bool {
+  (any trial in trials { trial.changes.has(factor) }) and every trial in trials {
+    trial.changes.has(factor) == (trial.extents.get(factor) != :nowhere)
+  }
+}
+
+pub spec fn took_hold_everywhere(trials: [Trial], factor: Factor) -> Bool {
+  took_hold(trials, factor) and every trial in trials {
+    if trial.changes.has(factor) { trial.extents.get(factor) == :everywhere }
+  }
+}
+
 data Build { changes: Changes, extents: Map<Factor, Extent> }
 
 pub type History {
+  // Every build as it was recorded. Only claims read this, since it would be too large to keep.
+  pub readonly trials: ProofOnly<List<Trial>> = proof_only([]),
   builds: List<Build> = [],
   // The positions of the builds in which each subject differed.
   differed_in: Map<Subject, List<Int>> = Map(),
@@ -33,15 +73,64 @@ pub type History {
   pub readonly patterns: List<List<Sample>> = [],
   pub readonly builds_with_leftovers: Int = 0,
 }
+  claim @builds.size == @trials.size
+  claim every at in 0..@builds.size {
+    @builds[at].changes == @trials[at].changes
+      and identical(@builds[at].extents, @trials[at].extents)
+  }
 
-pub fn History.new() -> History { History {} }
+  // No difference is lost or made up, and each has its lines.
+  claim every subject: Subject {
+    @differed_in.has(subject) == any trial in @trials { trial.shows(subject) }
+  }
+
+  claim every subject: Subject {
+    every at: Int {
+      is_noted(@differed_in, subject, at) == (0 <= at < @trials.size and @trials[at].shows(subject))
+    }
+  }
+
+  claim every trial in @trials {
+    every difference in trial.differences { @details.has((difference.subject, trial.changes)) }
+  }
+
+spec fn is_noted(differed_in: Map<Subject, List<Int>>, subject: Subject, at: Int) -> Bool {
+  differed_in.get(subject) is some(positions) and positions.has(at)
+}
+
+pub fn History.new() -> History {
+  claim result.trials.size == 0
+
+  History {}
+}
 
 pub fn History.record(edit self, take trial: Trial) {
-  for difference in trial.differences {
+  claim identical(@trials, old @trials + [old trial])
+
+  for count, difference in trial.differences {
+    invariant every subject: Subject {
+      @differed_in.has(subject)
+        == ((old @differed_in).has(subject) or is_among(trial.differences[..count], subject))
+    }
+
+    invariant every subject: Subject {
+      every at: Int {
+        is_noted(@differed_in, subject, at)
+          == (is_noted(old @differed_in, subject, at)
+            or (at == @builds.size and is_among(trial.differences[..count], subject)))
+      }
+    }
+
+    invariant every key, _ in old @details { @details.has(key) }
+    invariant every done in trial.differences[..count] {
+      @details.has((done.subject, trial.changes))
+    }
+
     @differed_in.get_or_insert(difference.subject, []).push(@builds.size)
     _ = @details.get_or_insert((difference.subject, trial.changes), difference.detail)
   }
 
+  @trials = proof_only(@trials + [trial])
   @builds.push(Build { changes: trial.changes, extents: trial.extents })
   if trial.left_processes { @builds_with_leftovers += 1 }
 
@@ -60,7 +149,13 @@ pub fn History.has_built(self, changes: Changes) -> Bool {
 }
 
 // Returns everything that has differed in any build.
-pub fn History.subjects(self) -> List<Subject> { @differed_in.keys() }
+pub fn History.subjects(self) -> List<Subject> {
+  claim every subject: Subject {
+    result.has(subject) == any trial in @trials { trial.shows(subject) }
+  }
+
+  @differed_in.keys()
+}
 
 // `subject` has to have differed under `changes`.
 pub fn History.detail(self, subject: Subject, changes: Changes) -> List<Text> {
@@ -68,6 +163,8 @@ pub fn History.detail(self, subject: Subject, changes: Changes) -> List<Text> {
 }
 
 pub fn History.samples(self, subject: Subject) -> List<Sample> {
+  claim result == samples_in(@trials, subject)
+
   differed = @positions(subject)
   match subject {
     :ending => @samples_by(at => if differed.has(at) { :different } else { :same })
@@ -97,6 +194,9 @@ fn History.samples_by(self, reading: fn(Int) -> Reading) -> List<Sample> {
 fn History.positions(self, subject: Subject) -> List<Int> { @differed_in.get(subject) else [] }
 
 pub fn History.hold(self, factor: Factor) -> Hold {
+  claim (result == :full) == took_hold_everywhere(@trials, factor)
+  claim (result is :full | :partial) == took_hold(@trials, factor)
+
   hold.assess(@builds.map(build => {
     Attempt { was_changed: build.changes.has(factor), extent: build.extents[factor] }
   }))
@@ -104,5 +204,7 @@ pub fn History.hold(self, factor: Factor) -> Hold {
 
 // Returns the factors that took hold well enough to cause a difference.
 pub fn History.in_effect(self) -> Changes {
+  claim every factor: Factor { result.has(factor) == took_hold(@trials, factor) }
+
   Changes.of(Factor.all.filter(factor => @hold(factor) is :full | :partial))
 }
