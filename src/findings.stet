@@ -1,20 +1,116 @@
 // Draws the conclusions of a whole run.
-import ./blame { Rounds, Verdict }
-import ./conditions { Factor, baseline }
-import ./history { History, Subject, Trial }
+import ./blame { Rounds, Verdict, bears_out }
+import ./conditions { Changes, Factor, baseline }
+import ./history { History, Subject, Trial, samples_in, took_hold, took_hold_everywhere }
 import ./hold { Hold }
 
 // Groups everything that differed by its verdict. A subject with two causes is in two groups.
 pub fn group(seen: History, rounds: Rounds) -> Map<Verdict, List<Subject>> {
+  // Each difference that any build showed is listed, under that build's changes or a part of them.
+  claim every trial in seen.trials {
+    every difference in trial.differences { is_listed(result, difference.subject, trial.changes) }
+  }
+
+  claim all_earned(result, seen.trials, rounds)
+
   in_effect = seen.in_effect()
+  subjects = seen.subjects()
   var groups = Map<Verdict, List<Subject>>()
-  for subject in seen.subjects() {
-    for verdict in blame.judge(seen.samples(subject), in_effect, rounds) {
-      groups.get_or_insert(verdict, []).push(subject)
+  for at, subject in subjects {
+    invariant all_earned(groups, seen.trials, rounds)
+    invariant every done in subjects[..at] {
+      every trial in seen.trials {
+        if trial.shows(done) { is_listed(groups, done, trial.changes) }
+      }
     }
+
+    add(edit groups, subject, verdicts_on(subject, seen, in_effect, rounds))
   }
 
   groups
+}
+
+fn add(edit groups: Map<Verdict, List<Subject>>, subject: Subject, verdicts: [Verdict]) {
+  claim every verdict: Verdict {
+    groups.has(verdict) == ((old groups).has(verdict) or verdicts.has(verdict))
+  }
+
+  claim every verdict: Verdict {
+    every other: Subject {
+      is_under(groups, verdict, other)
+        == (is_under(old groups, verdict, other) or (other == subject and verdicts.has(verdict)))
+    }
+  }
+
+  for at, added in verdicts {
+    invariant every verdict: Verdict {
+      groups.has(verdict) == ((old groups).has(verdict) or verdicts[..at].has(verdict))
+    }
+
+    invariant every verdict: Verdict {
+      every other: Subject {
+        is_under(groups, verdict, other)
+          == (is_under(old groups, verdict, other)
+            or (other == subject and verdicts[..at].has(verdict)))
+      }
+    }
+
+    groups.get_or_insert(added, []).push(subject)
+  }
+}
+
+fn verdicts_on(
+  subject: Subject,
+  seen: History,
+  in_effect: Changes,
+  rounds: Rounds,
+) -> List<Verdict> {
+  proved require every factor: Factor { in_effect.has(factor) == took_hold(seen.trials, factor) }
+  claim every verdict in result { is_earned(verdict, subject, seen.trials, rounds) }
+  claim every trial in seen.trials {
+    if trial.shows(subject) {
+      any verdict in result { trial.changes.includes(verdict.changes) }
+    }
+  }
+
+  blame.judge(seen.samples(subject), in_effect, rounds)
+}
+
+spec fn is_under(groups: Map<Verdict, List<Subject>>, verdict: Verdict, subject: Subject) -> Bool {
+  groups.get(verdict) is some(subjects) and subjects.has(subject)
+}
+
+spec fn is_listed(groups: Map<Verdict, List<Subject>>, subject: Subject, changes: Changes) -> Bool {
+  any verdict: Verdict {
+    is_under(groups, verdict, subject) and changes.includes(verdict.changes)
+  }
+}
+
+spec fn all_earned(groups: Map<Verdict, List<Subject>>, trials: [Trial], rounds: Int) -> Bool {
+  every verdict: Verdict {
+    (if groups.has(verdict) {
+      any subject: Subject { is_under(groups, verdict, subject) }
+    })
+      and every subject: Subject {
+        if is_under(groups, verdict, subject) { is_earned(verdict, subject, trials, rounds) }
+      }
+  }
+}
+
+// Whether the builds justify listing `subject` under `verdict`.
+spec fn is_earned(verdict: Verdict, subject: Subject, trials: [Trial], rounds: Int) -> Bool {
+  varies = any trial in trials { trial.changes == baseline and trial.shows(subject) }
+  is_confirmed = bears_out(samples_in(trials, subject), verdict.changes, rounds)
+    and every factor: Factor {
+      if verdict.changes.has(factor) { took_hold(trials, factor) }
+    }
+
+  (any trial in trials { trial.changes == verdict.changes and trial.shows(subject) })
+    and match verdict.label {
+      :varies_on_its_own => varies and verdict.changes == baseline
+      :caused => not varies and is_confirmed
+      :unexplained => not varies and not is_confirmed
+    }
 }
 
 // What a run says about one factor.
@@ -55,9 +151,10 @@ pub table Outcome | exit_code: u8 {
 }
 
 pub fn outcome(seen: History) -> Outcome {
-  claim (result == :differs) == (seen.subjects().size > 0)
+  claim (result == :differs) == any trial in seen.trials { not trial.differences.is_empty() }
   claim (result == :reproducible)
-    == (seen.subjects().size == 0 and every factor: Factor { seen.hold(factor) == :full })
+    == ((every trial in seen.trials { trial.differences.is_empty() })
+      and every factor: Factor { took_hold_everywhere(seen.trials, factor) })
 
   if seen.subjects().size > 0 { return :differs }
   if Factor.all.all(factor => seen.hold(factor) == :full) { :reproducible } else { :inconclusive }
@@ -65,11 +162,11 @@ pub fn outcome(seen: History) -> Outcome {
 
 // A replay is one build, so at best it says that this build matched the first.
 pub fn replay_outcome(trial: Trial) -> Outcome {
-  claim if result == :reproducible {
-    trial.differences.is_empty() and every factor: Factor {
+  claim (result == :differs) == not trial.differences.is_empty()
+  claim (result == :reproducible)
+    == (trial.differences.is_empty() and every factor: Factor {
       if trial.changes.has(factor) { trial.extents.get(factor) == :everywhere }
-    }
-  }
+    })
 
   if not trial.differences.is_empty() { return :differs }
   if Factor.all.any(factor => fell_short(trial, factor)) { :inconclusive } else { :reproducible }
