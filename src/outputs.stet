@@ -14,6 +14,8 @@ import ./tree { Entry, Tree }
 pub type Selection { copy_name: Text, given: List<Text> }
 
 pub fn Selection.new(copy_name: Str, given: [Text]) -> Selection {
+  claim if succeeds { result.given == given and result.copy_name == copy_name }
+
   // Where a later `..` leads depends on the links that the build makes.
   for path in given {
     if path.starts_with("/") or links.names(path).first_items(2) == ["..", ".."] {
@@ -37,7 +39,21 @@ pub fn Selection.display(self, path: Str) -> Text {
 type Root { path: Text, links: List<Text>, end: Text }
 
 // The links on the way count just for themselves, and the end with everything below it.
-fn Root.has(self, path: Str) -> Bool { @links.has(path) or is_below(path, @end) }
+fn Root.has(self, path: Str) -> Bool {
+  claim result == @covers(path)
+
+  @links.has(path) or is_below(path, @end)
+}
+
+// The holder itself is ours and not the build's, so it's never compared.
+spec fn Root.covers(self, path: Str) -> Bool {
+  @links.has(path)
+    or if @end == "" {
+      path != ""
+    } else {
+      path.starts_with(@end) and (path.size == @end.size or path[@end.size] == '/')
+    }
+}
 
 fn is_below(path: Str, root: Str) -> Bool {
   if root.is_empty() { return not path.is_empty() }
@@ -48,15 +64,44 @@ fn is_below(path: Str, root: Str) -> Bool {
 // What's compared, by its real paths. Only a build can tell, so this comes from `Selection.settle`.
 pub type Outputs { roots: List<Root> }
 
-pub fn Outputs.has(self, path: Str) -> Bool { @roots.any(root => root.has(path)) }
+pub fn Outputs.has(self, path: Str) -> Bool {
+  claim result == @covers(path)
+
+  @roots.any(root => root.has(path))
+}
+
+pub spec fn Outputs.covers(self, path: Str) -> Bool {
+  any root in @roots { root.covers(path) }
+}
 
 // Follows each path in the first build. `built` lists the folder at the absolute path `holder`, and
 // `copied` lists the copy as it was before that build.
 pub fn Selection.settle(self, holder: Str, copied: Tree, built: Tree) -> Outputs {
+  claim if succeeds and @given.is_empty() {
+    every path, _ in built { result.covers(path) == (path != "") }
+  }
+
+  // Each path has a root, with the links and the end that following it found.
+  claim if succeeds and not @given.is_empty() {
+    result.roots.size == @given.size and every at, root in result.roots {
+      root.path == "{@copy_name}/{@given[at]}" and root.was_followed(holder, built)
+    }
+  }
+
   var roots = @given.map(path => @find_root(path, holder, built))
   if roots.is_empty() { roots.push(Root { path: "", links: [], end: "" }) }
   for root in roots { @check_written(root, copied, built) }
   Outputs { roots }
+}
+
+spec fn Root.was_followed(self, holder: Str, built: Tree) -> Bool {
+  any routes.follow(path, top, entries) returned route {
+    path == @path
+      and top == holder
+      and identical(entries, built)
+      and route.links == @links
+      and route.end == :at(@end)
+  }
 }
 
 fn Selection.find_root(self, given: Str, holder: Str, built: Tree) -> Root {
@@ -96,16 +141,23 @@ fn Selection.was_written(self, copied: Tree, path: Str, entry: Entry) -> Bool {
 // Each is judged separately, so a file's mode can be traced even if its contents never repeat.
 pub type Aspect = kind | contents | mode | target
 
-// Returns how one path differs between two builds. It's none in a build that doesn't have it.
-pub fn differing_aspects(was: read Entry?, now: read Entry?) -> List<Aspect> {
-  claim if was is some(a) and now is some(b) and a.kind == b.kind {
-    result.has(:contents) == (a.digest != b.digest)
-      and result.has(:mode) == (a.mode != b.mode)
-      and result.has(:target) == (a.target != b.target)
-      and not result.has(:kind)
+// Whether one path differs between two builds in `aspect`. It's none in a build that doesn't have
+// it.
+pub spec fn differs_in(aspect: Aspect, was: read Entry?, now: read Entry?) -> Bool {
+  if was is some(a) and now is some(b) and a.kind == b.kind {
+    match aspect {
+      :kind => false
+      :contents => a.digest != b.digest
+      :mode => a.mode != b.mode
+      :target => a.target != b.target
+    }
   } else {
-    result.has(:kind) == (was is not none or now is not none)
+    aspect == :kind and (was is not none or now is not none)
   }
+}
+
+pub fn differing_aspects(was: read Entry?, now: read Entry?) -> List<Aspect> {
+  claim every aspect: Aspect { result.has(aspect) == differs_in(aspect, was, now) }
 
   if was is none and now is none { return [] }
   a = was else return [:kind]
@@ -121,14 +173,62 @@ pub fn differing_aspects(was: read Entry?, now: read Entry?) -> List<Aspect> {
 
 // `was` is the first build, and `now` lists the folder at the absolute path `holder`.
 pub fn Outputs.compare(self, was: Tree, now: Tree, holder: Str) -> List<(Text, Aspect)> {
-  var found = List<(Text, Aspect)>()
-  for path in was.keys() + now.keys().filter(path => not was.has(path)) {
-    if not @has(path) { continue }
-    for aspect in differing_aspects(was.get(path), now.get(path)) { found.push((path, aspect)) }
+  // No difference at a selected path is skipped, whichever of the builds has it.
+  claim if succeeds {
+    every path: Text {
+      every aspect: Aspect {
+        if @shows(was, now, path, aspect) { result.has((path, aspect)) }
+      }
+    }
   }
 
+  // None is made up, unless it stands for a path that has come to lead elsewhere.
+  claim if succeeds {
+    every found in result {
+      @shows(was, now, found.0, found.1)
+        or any Root.detour returned difference { difference == found }
+    }
+  }
+
+  // Two builds are called the same only if each path still ends where it did.
+  claim if succeeds and result.is_empty() {
+    every root in @roots { root.still_leads_to_end(holder, now) }
+  }
+
+  var found = @differing_paths(was, now)
   for root in @roots {
     if root.detour(was, now, holder) is some(difference) { found.push_unique(difference) }
+  }
+
+  found
+}
+
+pub spec fn Outputs.shows(self, was: Tree, now: Tree, path: Str, aspect: Aspect) -> Bool {
+  @covers(path) and differs_in(aspect, was.get(path), now.get(path))
+}
+
+spec fn Root.still_leads_to_end(self, holder: Str, now: Tree) -> Bool {
+  any routes.follow(path, top, entries) returned route {
+    path == @path and top == holder and identical(entries, now) and route.end == :at(@end)
+  }
+}
+
+fn Outputs.differing_paths(self, was: Tree, now: Tree) -> List<(Text, Aspect)> {
+  claim every path: Text {
+    every aspect: Aspect { result.has((path, aspect)) == @shows(was, now, path, aspect) }
+  }
+
+  paths = was.keys() + now.keys().filter(path => not was.has(path))
+  var found = List<(Text, Aspect)>()
+  for at, path in paths {
+    invariant every other: Text {
+      every aspect: Aspect {
+        found.has((other, aspect)) == (paths[..at].has(other) and @shows(was, now, other, aspect))
+      }
+    }
+
+    if not @has(path) { continue }
+    found += differing_aspects(was.get(path), now.get(path)).map(aspect => (copy path, aspect))
   }
 
   found
@@ -137,10 +237,18 @@ pub fn Outputs.compare(self, was: Tree, now: Tree, holder: Str) -> List<(Text, A
 // A path can lead elsewhere though its links and its end are as they were, as when a folder that it
 // backs out of by `..` has become a link. Returns the difference that stands for that.
 fn Root.detour(self, was: Tree, now: Tree, holder: Str) -> (Text, Aspect)? {
+  claim if succeeds and result is none {
+    @still_leads_to_end(holder, now) or any path: Text {
+      @covers(path) and any aspect: Aspect { differs_in(aspect, was.get(path), now.get(path)) }
+    }
+  }
+
+  claim if succeeds and result is not none { not @still_leads_to_end(holder, now) }
+
   route = routes.follow(@path, holder, now)
   if route.end == :at(@end) { return none }
 
-  is_reported = now.get(@end)?.kind != was.get(@end)?.kind
+  is_reported = (@has(@end) and now.get(@end)?.kind != was.get(@end)?.kind)
     or @links.any(link => not differing_aspects(was.get(link), now.get(link)).is_empty())
   if is_reported { return none }
 
