@@ -9,6 +9,7 @@ import ./problem { Problem }
 import ./runner { Interrupted, Job, Run }
 import ./scratch { Built, Scratch }
 import ./source { Source, is_copied }
+import ./tree { Tree }
 
 const usual_umask = 0o022
 
@@ -18,6 +19,14 @@ const varied_umask = 0o007
 pub data Plan { job: Job, selection: Selection, pause: Duration }
 
 type Reference { observed: Observed, built: Built, compared: Outputs }
+  claim is_hashed(@built.entries, @compared)
+
+// Two files without digests would look the same, whatever was in them.
+spec fn is_hashed(entries: Tree, compared: Outputs) -> Bool {
+  every path, entry in entries {
+    if entry.kind == :file and compared.covers(path) { entry.digest is not none }
+  }
+}
 
 pub type Lab {
   source: read Source,
@@ -34,8 +43,39 @@ pub fn Lab.new(source: Source, scratch: Scratch, plan: Plan) -> Lab {
 // The first call has to be for a baseline build, and fails unless that succeeds.
 pub fn Lab.build(edit self, changes: Changes) -> Trial {
   require @first is not none or changes == baseline
-  claim before runner.run(_, _, _) { Scratch.make_copy returned _ }
+
+  // It's recorded under the changes that its copy was made with.
+  claim before runner.run(_, _, _) { Scratch.make_copy(changes: changes) returned _ }
+  claim if succeeds { result.changes == changes }
+
+  // The source is checked after the build, and a change to it is never passed over.
   claim after runner.run(_, _, _) returned _ { Source.check_untouched called }
+  claim if succeeds { Source.check_untouched never failed }
+
+  // What took hold is judged from this build's own copy.
+  claim before hold.observe(copied, _, _) {
+    any Scratch.make_copy returned made { identical(copied, made) }
+  }
+
+  claim if succeeds {
+    @first is some(first) and any hold.observe returned observed {
+      every factor: Factor {
+        result.extents.get(factor) is some(extent)
+          and (extent == :nowhere) == hold.held_still(factor, first.observed, observed)
+          and (extent == :everywhere) == hold.moved_everywhere(factor, first.observed, observed)
+      }
+    }
+  }
+
+  // Each later build is compared with the first, and all that's found is recorded.
+  claim if old @first is not none { identical(@first, old @first) }
+  claim before Lab.differences(_, first, built_with, run) {
+    identical(some(first), old @first) and built_with == changes and runner.run returned run
+  }
+
+  claim if succeeds and old @first is not none {
+    any Lab.differences returned found { result.differences == found }
+  }
 
   // Two quick builds could both stamp their output with the same second.
   if @builds == 1 and tasks.sleep(@plan.pause) is not :woke { fail Interrupted {} }
@@ -48,7 +88,8 @@ pub fn Lab.build(edit self, changes: Changes) -> Trial {
   run = runner.with_umask(mask, () => runner.run(@plan.job, folder, @scratch.temp_path()))
   @source.check_untouched()
 
-  if @first is none {
+  is_first = @first is none
+  if is_first {
     if run.ending != :succeeded {
       fail Problem { message: "the first build {describe_failure(run).join("\n")}" }
     }
@@ -64,12 +105,31 @@ pub fn Lab.build(edit self, changes: Changes) -> Trial {
   Trial {
     changes,
     extents: Map.of(Factor.all, factor => (factor, hold.extent(factor, first.observed, observed))),
-    differences: if @builds == 1 { [] } else { @differences(first, changes, run) },
+    differences: if is_first { [] } else { @differences(first, changes, run) },
     left_processes: run.left_processes,
   }
 }
 
 fn Lab.differences(self, first: Reference, changes: Changes, run: Run) -> List<Difference> {
+  claim before Outputs.compare(compared, was, now, _) {
+    identical(compared, first.compared)
+      and identical(was, first.built.entries)
+      and (any Built.read_digests(built, _) returned _ { identical(now, built.entries) })
+      and is_hashed(was, compared)
+      and is_hashed(now, compared)
+  }
+
+  claim if succeeds {
+    if run.ending != :succeeded {
+      result.size == 1 and result[0].subject == :ending
+    } else {
+      any Outputs.compare returned found {
+        result.size == found.size
+          and every at, one in found { result[at].subject == :output(one.0, one.1) }
+      }
+    }
+  }
+
   if run.ending != :succeeded {
     return [Difference { subject: :ending, detail: describe_failure(run) }]
   }

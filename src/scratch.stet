@@ -140,6 +140,12 @@ pub fn Scratch.list_built(self, changes: Changes) -> Built {
 }
 
 pub fn Built.read_digests(edit self, is_wanted: fn(Str) -> Bool) {
+  claim if succeeds {
+    every path, entry in @entries {
+      if entry.kind == :file and is_wanted(path) { entry.digest is not none }
+    }
+  }
+
   for path, edit entry in @entries {
     if entry.kind != :file or not is_wanted(path) { continue }
     file = @folder.open(path) catch io.Error { reason: :denied, .. } {
