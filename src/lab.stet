@@ -48,6 +48,9 @@ pub fn Lab.build(edit self, changes: Changes) -> Trial {
   claim before runner.run(_, _, _) { Scratch.make_copy(changes: changes) returned _ }
   claim if succeeds { result.changes == changes }
 
+  // It runs your command, with your time limit.
+  claim before runner.run(job, _, _) { job == old @plan.job }
+
   // The source is checked after the build, and a change to it is never passed over.
   claim after runner.run(_, _, _) returned _ { Source.check_untouched called }
   claim if succeeds { Source.check_untouched never failed }

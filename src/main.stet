@@ -48,7 +48,13 @@ Options is cli.Cli {
   source as "SOURCE", command as "COMMAND", only as "--only PATH", scratch as "--scratch FOLDER"
 }
 
+// No build gets past the time limit, or past the checks that a Lab makes around it.
+claim never uses programs except [runner.run, runner.launch]
+claim never uses runner.run except [Lab.build]
+
 fn read_job(options: Options, source: Source) -> Job {
+  claim if succeeds { result.time_limit == options.timeout }
+
   given = options.command.texts()
   words = if given.first() == "--" { given[1..] } else { given[..] }
   program = words.first() else fail Problem { message: "a build command is needed after SOURCE" }
@@ -78,6 +84,10 @@ fn repeat_arguments(options: Options, source: Source, job: Job) -> List<Text> {
 data Answer { text: Text, exit_code: u8 }
 
 fn investigate(options: Options, source: Source, scratch: Scratch, plan: Plan) -> Answer {
+  claim if succeeds {
+    any findings.outcome returned outcome { result.exit_code == outcome.exit_code }
+  }
+
   var lab = Lab.new(source, scratch, plan), count = 0
   seen = search.investigate(options.rounds, changes => {
     count += 1

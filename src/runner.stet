@@ -64,6 +64,15 @@ pub fn run(job: Job, folder: Str, temp: Str) -> Run {
   claim before exec.run_streaming(_, _, timeout, _, _, _) { timeout == job.time_limit }
   claim if succeeds { exec.stop_adopted returned _ }
 
+  // Strays are tracked from before the build starts, and are stopped once it has ended in any way.
+  claim before exec.run_streaming(_, start, _, _, _, _) {
+    start.group is :tree(_) and any Exec.adopt_orphans returned answer { answer is not :failed(_) }
+  }
+
+  claim after exec.run_streaming returned _ { exec.stop_adopted called }
+  claim after exec.run_streaming failed _ { exec.stop_adopted called }
+  claim if succeeds { exec.stop_adopted never failed }
+
   // A tree kills all of a build's descendants, even daemons. But a build can kill the process that
   // tracks the tree, so whatever escapes that way is made our own child and stopped below.
   if Exec.adopt_orphans() is :failed(reason) {

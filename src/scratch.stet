@@ -30,6 +30,8 @@ pub type Scratch {
 }
 
 pub fn Scratch.create(place: Path, source: Source, now: FileTime) -> Scratch {
+  claim before file_details.make_folder(_, _, _) { io.is_within returned false }
+
   if io.is_within(place, system.any_path(source.path)) {
     fail Problem {
       message: "the scratch folder {place} is inside the source. Name another with --scratch",

@@ -58,6 +58,9 @@ pub fn is_copied(entry: tree.Entry) -> Bool { entry.kind is :file | :folder | :l
 
 pub fn Source.check_untouched(self) {
   claim never uses files except [files.read]
+  claim if succeeds {
+    any tree.list_as_is returned now { tree.is_unchanged(@entries, now) }
+  }
 
   if tree.first_change(@entries, tree.list_as_is(@folder)) is some(path) {
     fail Problem {

@@ -80,8 +80,18 @@ pub fn digest_of(file: io.File) -> Digest {
   hash.digest()
 }
 
+pub spec fn is_unchanged(before: Tree, after: Tree) -> Bool {
+  (every path, _ in before { after.has(path) }) and every path, entry in after {
+    before.get(path) is some(earlier)
+      and earlier.stamp == entry.stamp
+      and earlier.mode == entry.mode
+  }
+}
+
 // Returns the path of an entry that was added, removed or written to between two listings.
 pub fn first_change(before: Tree, after: Tree) -> Text? {
+  claim (result is none) == is_unchanged(before, after)
+
   // A folder's stamp moves with its entries, and an entry is the more useful one to name.
   var touched_folder: Text? = none
   for path, entry in after {
