@@ -84,6 +84,7 @@ fn repeat_arguments(options: Options, source: Source, job: Job) -> List<Text> {
 data Answer { text: Text, exit_code: u8 }
 
 fn investigate(options: Options, source: Source, scratch: Scratch, plan: Plan) -> Answer {
+  claim before report.render(_, setup) { setup.rounds == options.rounds }
   claim if succeeds {
     any findings.outcome returned outcome { result.exit_code == outcome.exit_code }
   }

@@ -1,4 +1,5 @@
 // Made-up builds, for testing the search and the report without running anything.
+import ./blame { Rounds }
 import ./conditions { Changes, Factor }
 import ./history { Difference, History, Subject, Trial }
 import ./hold { Extent }
@@ -13,9 +14,13 @@ pub fn contents_of(path: Str) -> Subject { :output(path, :contents) }
 
 // `differs` gets a build's changes and its position, and says how it differs from the first. The
 // factors in `stuck` never take hold.
-pub fn investigated(stuck: Str = "", differs: fn(Changes, Int) -> List<Subject>) -> History {
+pub fn investigated(
+  stuck: Str = "",
+  rounds: Rounds = 3,
+  differs: fn(Changes, Int) -> List<Subject>,
+) -> History {
   var position = -1
-  search.investigate(3, changes => {
+  search.investigate(rounds, changes => {
     position += 1
     extents = Map.of(Factor.all, factor => {
       has_moved = changes.has(factor) and not changed(stuck).has(factor)

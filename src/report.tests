@@ -1,9 +1,11 @@
-import ./models { contents_of, investigated }
+import ./history { Difference }
+import ./hold { Extent }
+import ./models { changed, contents_of, investigated }
 
-fn rendered(seen: History) -> Text {
+fn rendered(seen: History, rounds: Rounds = 3) -> Text {
   render(seen, Setup {
     selection: Selection.new("app", []),
-    rounds: 3,
+    rounds,
     variations: Map.of(Factor.all, factor => (factor, Text("varied"))),
     notes: [],
     program: "whydiffer",
@@ -64,4 +66,136 @@ test "a build that never differs passes" {
 test "a file's name can't forge a line of the report" {
   text = rendered(investigated((_, _) => [contents_of("app/a\nResult: reproducible")]))
   expect text.lines().count(line => line.starts_with("Result")) == 1
+}
+
+test "a replay shows its differences, and says if a change didn't fully take hold" {
+  extent = each(Extent.all)
+  differs = each(false, true)
+  trial = Trial {
+    changes: changed("t"),
+    extents: Map.of(
+      Factor.all,
+      factor => (factor, if factor == :timestamps { extent } else { :nowhere }),
+    ),
+    differences: if differs {
+      [Difference { subject: contents_of("app/a"), detail: ["differs"] }]
+    } else {
+      []
+    },
+  }
+
+  text = render_replay(trial, Selection.new("app", []), ["/kept"])
+  expect text.starts_with("Differences with timestamps changed\n  a: differs\n") == differs
+  expect text.contains("NOT TESTED: timestamps") == (extent != :everywhere)
+  expect findings.replay_outcome(trial).exit_code
+    == if differs { 1 } else if extent == :everywhere { 0 } else { 3 }
+}
+
+// The rest checks whole runs, by reading each report beside a plain log of the builds.
+
+type Position = Int where 1 <= it <= 20
+type Flukes = List<Position> where it.size <= 2
+type FewRounds = Int where 1 <= it <= 3
+
+// Something differs when all of `cause` is changed, and does the opposite in the builds at
+// `flukes`.
+data Quirk { cause: Changes?, flukes: Flukes }
+
+fn Quirk.shows(self, changes: Changes, position: Int) -> Bool {
+  (@cause is some(cause) and changes.includes(cause)) != @flukes.any(fluke => fluke == position)
+}
+
+// Some changes, and the names of what differed under them. It's a build, or a part of a report.
+data Listing { changes: Changes, names: List<Text> }
+
+// Returns each heading of a report, with what's below it and the changes that it says to replay.
+fn read_sections(report: Str) -> List<(Text, Listing)> {
+  parts = report.split_text("\n\n").list()
+  parts[..parts.size - 1].map(part => {
+    lines = part.lines()
+    (_, some(replay)) = lines[lines.size - 1].cut_text("--replay ") else panic("no command")
+    changes = Changes.parse(replay.cut(' ').0) else panic("--replay would refuse it")
+    names = lines[1..lines.size - 1].map(line => Text(line.cut(':').0.trim()))
+    (Text(lines[0]), Listing { changes, names })
+  })
+}
+
+const failure = "the build itself"
+
+// Counts the times that `name` differed under `changes`, and was the same in a baseline build next.
+fn comings_and_goings(log: [Listing], name: Str, changes: Changes) -> Int {
+  var count = 0
+  for at in 1..log.size {
+    came = log[at - 1].changes == changes and log[at - 1].names.has(name)
+    went = log[at].changes == baseline and not log[at].names.has(name)
+    if came and went and not log[at].names.has(failure) { count += 1 }
+  }
+
+  count
+}
+
+test "a report is true to the builds, however they behave" (
+  a: Quirk,
+  b: Quirk,
+  fails_when: Quirk?,
+  stuck: Factor?,
+  rounds: FewRounds,
+) {
+  var log = [Listing { changes: baseline, names: [] }].map(first => first)
+  initial = if stuck is some(factor) { factor.name[..1] } else { "" }
+  seen = investigated(initial, rounds, (changes, position) => {
+    var names = List<Text>()
+    if a.shows(changes, position) { names.push("a") }
+    if b.shows(changes, position) { names.push("b") }
+    if fails_when is some(quirk) and quirk.shows(changes, position) { names = [failure] }
+    log.push(Listing { changes, names })
+    names.map(name => if name == failure { :ending } else { contents_of("app/{name}") })
+  })
+
+  report = rendered(seen, rounds)
+  sections = read_sections(report)
+  expect log[1].changes == baseline
+  expect report.contains("Summary of {log.size} builds\n")
+
+  for build in log {
+    for name in build.names {
+      expect sections.any(
+        ((_, listed)) => listed.names.has(name) and build.changes.includes(listed.changes)
+      )
+    }
+  }
+
+  for (heading, listed) in sections {
+    for name in listed.names {
+      expect log.any(build => build.changes == listed.changes and build.names.has(name))
+      expect heading.starts_with("Varies on its own")
+        == log.any(build => build.changes == baseline and build.names.has(name))
+      if heading.starts_with("Varies on its own") or heading.starts_with("Unexplained") { continue }
+
+      factors = listed.changes.factors()
+      start = if factors.size == 1 { "Caused by" } else { "Needs several causes together:" }
+      expect heading == "{start} {factors.map(factor => factor.title).join(" + ")}"
+      expect comings_and_goings(log, name, listed.changes) >= rounds
+      expect not factors.any(factor => factor == stuck)
+    }
+  }
+
+  for factor in Factor.all {
+    alone = log.filter(build => build.changes == Changes.of([factor]))
+    expect not alone.is_empty()
+    if report.contains("{factor.title} (varied): passed") {
+      expect factor != stuck and alone.all(build => build.names.is_empty())
+    }
+  }
+
+  differed = log.any(build => not build.names.is_empty())
+  (code, words) = if differed {
+    (1, "the builds differ")
+  } else if stuck is none {
+    (0, "reproducible")
+  } else {
+    (3, "inconclusive")
+  }
+
+  expect report.contains("\nResult: {words}") and findings.outcome(seen).exit_code == code
 }

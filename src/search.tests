@@ -40,6 +40,17 @@ test "any two causes of a file's difference are both found" {
   }
 }
 
+test "a cause is confirmed in as many rounds as were asked for, and no more" {
+  rounds = each(1..=5)
+  cause = each(all_variations())
+  seen = investigated(rounds: rounds, (changes, _) => a_if(changes.includes(cause)))
+  samples = seen.samples(contents_of("a"))
+  expect blame.judge(samples, seen.in_effect(), rounds)
+    == [Verdict { label: :caused, changes: cause }]
+  expect blame.judge(samples, seen.in_effect(), rounds + 1)
+    == [Verdict { label: :unexplained, changes: cause }]
+}
+
 test "each of several files gets exactly its own causes" (files: [[Changes; 3]; 3]) {
   check_causes(files.map(causes => causes.filter(cause => cause != baseline)))
 }
