@@ -83,3 +83,84 @@ test "a scratch folder inside the source is refused" {
   expect Scratch.create("/home/app/lib", source, now) fails Problem { .. }
   source.check_untouched()
 }
+
+// Where a drawn link may be. The last two are outside the source.
+table Place | path: Str {
+  first     | "/home/app/first"
+  second    | "/home/app/second"
+  inner     | "/home/app/lib/inner"
+  beside    | "/home/beside"
+  far       | "/far"
+}
+
+// LONG stands for a name that's longer than the system allows.
+const steps = ".. . app lib a new first second inner beside far home vendor LONG"
+
+type Steps = List<u8> where 1 <= it.size <= 4
+type Start = here | root | home | source
+data Target { start: Start, steps: Steps }
+
+fn Target.spelled(self) -> Text {
+  names = steps.replace("LONG", "n".repeat(300)).words().map(name => Text(name))
+  prefix = match @start {
+    :here => ""
+    :root => "/"
+    :home => "/home/"
+    :source => "/home/app/"
+  }
+
+  prefix + @steps.map(step => names[Int(step) % names.size]).join("/")
+}
+
+// Returns none if `path` leads nowhere.
+fn destination(path: Str) -> Text? {
+  io.real_path(system.any_path(path)) catch _ { return none }
+}
+
+fn check_links(made: [(Place, Text)]) {
+  for folder in ["/home/app/lib", "/home/vendor", "/scratch"] {
+    io.make_folders(system.any_path(folder))
+    if folder != "/scratch" { io.save(system.any_path("{folder}/a"), "") }
+  }
+
+  targets = Map.of_pairs(copy made)
+  for place, target in targets {
+    (parent, some(name)) = place.path.cut_last('/') else panic("the path is absolute")
+    folder = io.Folder.open_to_edit(system.any_path("{parent}/"))
+    expect FileControl.any_link_in(target, folder.handle, name) == :done
+  }
+
+  inside = targets.keys().filter(place => place.path.starts_with("/home/app/"))
+  leads_above = inside.any(place => destination(place.path) is some("/" | "/home"))
+  source = Source.open("/home/app") catch Problem(_) {
+    // A link that backs out of a missing folder may be refused too, since a build could make that.
+    is_broken = inside.any(place => destination(place.path) is none)
+    expect leads_above or (is_broken and targets.any((_, target) => target.contains("/..")))
+    return
+  }
+
+  expect not leads_above
+  scratch = Scratch.create("/scratch", source, now)
+  _ = scratch.make_copy(source, baseline)
+  top = scratch.copy_path(source, baseline)
+  for place in inside {
+    link = place.path.replace("/home/app", top)
+
+    // The copy's link leads where the source's did, but to the copy in place of the source.
+    if destination(place.path) is some(end) {
+      expect destination(link)
+        == if "{end}/".starts_with("/home/app/") { end.replace("/home/app", top) } else { end }
+    }
+
+    // The harm: a build writes through the link, which needn't lead to anything yet.
+    for path in [copy link, "{link}/new", "{link}/app/new"] {
+      _ = io.append_lines(system.any_path(path).any_links(), "x\n") catch _ {}
+    }
+  }
+
+  source.check_untouched()
+}
+
+test "no link in a copy leads back to the source" (drawn: [(Place, Target); 4]) {
+  check_links(drawn.map(((place, target)) => (place, target.spelled())))
+}

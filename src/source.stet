@@ -6,6 +6,9 @@ import ./links
 import ./problem { Problem }
 import ./tree { Tree }
 
+// Linux's PATH_MAX, which counts the final zero.
+const max_path_bytes = 4096
+
 pub type Source {
   // It's opened only to read, so the system refuses any change through it.
   pub readonly folder: io.Folder,
@@ -46,9 +49,15 @@ fn link_target(source: Str, entries: Tree, path: Str) -> Text? {
     return if entry.kind == :link { entry.target } else { none }
   }
 
-  // What we may not look at, a build can't pass through either.
   place = system.any_path(path)
-  found = try (file_details.metadata(place, false) catch io.Error { reason: :denied, .. } { none })
+  metadata = file_details.metadata(place, false) catch e {
+    // What we may not look at, a build can't pass through either, and the same goes for a name
+    // that's too long. But links can take it down a whole path that's too long for us.
+    if e.reason == :denied or (e.reason == :invalid and path.size < max_path_bytes) { return none }
+    fail e
+  }
+
+  found = try metadata
   if found.kind != :link { return none }
   system.decode_file_name(file_details.link_target(place))
 }

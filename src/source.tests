@@ -17,6 +17,12 @@ test "links that would lead back to the source are redirected" {
   expect source.redirected == Map.of_pairs([("out", "new")])
 }
 
+test "a link to a name that's too long leads nowhere, and is kept" {
+  make_source()
+  file_details.make_symlink(system.any_path("/home/{"n".repeat(300)}"), "/home/app/broken")
+  expect Source.open("/home/app").redirected.is_empty()
+}
+
 test "a link to a folder above the source is refused" {
   make_source()
   file_details.make_symlink("/home", "/home/app/up")
