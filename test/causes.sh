@@ -33,6 +33,14 @@ expect_findings \
   "Unexplained: seen with timestamps changed, but that couldn't be confirmed as the cause: fluke"
 has out 'timestamps (397 days earlier): UNCLEAR'
 
+# This follows the umask only the first two times that it's varied, which is a round too few.
+twice="[ \$(umask) = 0022 ] || echo >> '$PWD/varied'
+  [ \$(wc -l < '$PWD/varied') -le 2 ] || umask 022"
+: > varied
+investigate 1 "$twice; touch luck"
+expect_findings \
+  "Unexplained: seen with umask changed, but that couldn't be confirmed as the cause: luck"
+
 investigate 1 "umask 022; touch made; if $long_path; then echo name too long >&2; exit 7; fi"
 expect_findings 'Caused by path length: the build itself'
 has out 'failed with exit code 7'

@@ -43,6 +43,15 @@ expect_all_stopped
 investigate 2 'sh litter.sh; echo $$ >> "$PIDS"; kill -9 $PPID; exec sleep 60' --timeout 3s
 expect_all_stopped
 
+# Nor does it get past the limit by pausing that process or itself, or by closing its output.
+for trick in 'kill -STOP $PPID' 'kill -STOP $$' 'exec >&- 2>&-'; do
+  started=$(date +%s)
+  investigate 2 "echo \$\$ >> \"\$PIDS\"; $trick; exec sleep 60" --timeout 1s
+  has err 'the first build ran out of time'
+  [ $(($(date +%s) - started)) -lt 30 ] || die "$trick: the build wasn't stopped in time"
+  expect_all_stopped
+done
+
 # Endless output doesn't keep the time limit from working.
 investigate 2 'yes' --timeout 1s
 has err 'ran out of time'

@@ -24,6 +24,15 @@ has out 'the copies leave out pipe'
 
 investigate $no_difference 'set -e; umask 022; mkdir once ../once ../../once "$TMPDIR/once"'
 
+# Started from the source, with it open, the program passes on no way back to it.
+(
+  cd app && exec 7< .
+  OLDPWD=$PWD "$PROGRAM" --scratch "$scratch" --pause 0s --replay path . sh -c \
+    'umask 022; touch made; touch /proc/self/fd/7/made ${OLDPWD:+"$OLDPWD/made"} 2> /dev/null
+    touch "$(tr "\0" "\n" < /proc/$$/environ | sed -n "s/^PWD=//p")/made"'
+) > out 2> err || die "expected the build to stay in its copy"
+rm -r "$scratch"/*
+
 # Root needs no permissions, so it gives up that right for this run.
 drop=
 if [ "$(id -u)" = 0 ]; then drop='setpriv --bounding-set=-dac_override,-dac_read_search'; fi
