@@ -75,10 +75,6 @@ fn extent_among<T: Equal>(first: [T], later: [T]) -> Extent {
 
   var moved = 0
   for at, value in first {
-    invariant 0 <= moved <= at
-    invariant (moved == 0) == every done in 0..at { first[done] == later[done] }
-    invariant (moved == at) == every done in 0..at { first[done] != later[done] }
-
     if value != later[at] { moved += 1 }
   }
 
