@@ -78,7 +78,7 @@ pub spec fn Outputs.covers(self, path: Str) -> Bool {
 // `copied` lists the copy as it was before that build.
 pub fn Selection.settle(self, holder: Str, copied: Tree, built: Tree) -> Outputs {
   claim if succeeds and @given.is_empty() {
-    every path, _ in built { result.covers(path) == (path != "") }
+    every path: Text { result.covers(path) == (path != "") }
   }
 
   // Each path has a root, with the links and the end that following it found.
