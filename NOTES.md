@@ -25,6 +25,7 @@
 - A link may lead out of the copy and back. Links that it passes out there are read but not compared.
 - If an `--only` path leads elsewhere in a later build though its links read the same, that's still a difference in a link's target. If it had no link, the name that became one differs in kind.
 - A later build that fails or runs out of time is a difference in "the build itself", and is traced like any other. Its files aren't compared.
+- A build that succeeds but removes the folder that holds its copy is trouble.
 - An output that both differed and matched under the same conditions isn't blamed on anything.
 - Once a cause is found for an output, larger combinations that include it aren't reported for that output. A combination isn't tried if a larger one made no difference.
 - While anything varies on its own, no variation is shown as passed.
@@ -32,7 +33,7 @@
 - A variation that took hold in only part of the source can be blamed, but can't pass.
 - Timestamps all move by the same amount, so make sees the same files as out of date. They move forward if that keeps them in the past, and otherwise back.
 - A longer path is also a different path, so an output that holds its build path is blamed on path length.
-- Each build gets an empty TMPDIR, no input and no OLDPWD. It shares HOME and the other variables, so a cache such as ccache's can hide a difference.
+- Each build gets an empty TMPDIR, no input, no OLDPWD and none of the files that were open when the program started. It shares HOME and the other variables, so a cache such as ccache's can hide a difference.
 - A build's leftover processes are killed as soon as its command ends. At the time limit they get SIGTERM, and SIGKILL a second later.
 - In a copy, a link that would lead back to the source leads into the copy, and a relative link that climbs out keeps its destination. Pipes, sockets and devices are left out. The report notes each of these. Hard links become separate files.
 - A run is refused if the scratch folder is in the source, if the command names the source's absolute path, or if a link in the source leads to a folder above it.
