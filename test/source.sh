@@ -57,6 +57,18 @@ has err 'inside the source'
 investigate 2 "touch $(pwd -P)/app/made"
 has err 'use relative paths'
 
+# The same goes for a path to it through a link, as $PWD often is, or one that's joined to an option.
+ln -s app alias
+investigate 2 "touch $PWD/alias/made"
+has err 'use relative paths'
+investigate 2 "env -C$PWD/app touch made"
+has err 'use relative paths'
+
+# /proc/self/cwd is the source for the program here, but the copy for the build.
+(cd app && "$PROGRAM" --scratch "$scratch" --pause 0s --replay path . touch /proc/self/cwd/made) \
+  > out 2> err || die "expected /proc/self/cwd to be allowed"
+rm -r "$scratch"/*
+
 describe_source | diff before -
 
 # A build that finds the source anyway is stopped and reported.
