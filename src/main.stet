@@ -15,7 +15,7 @@ import ./report
 import ./runner { Interrupted, Job }
 import ./scratch { Scratch }
 import ./search
-import ./source { Source, mentions }
+import ./source { Source }
 
 const default_timeout = 1h
 const default_pause = 2s
@@ -62,7 +62,7 @@ fn read_job(options: Options, source: Source) -> Job {
     fail Problem { message: "options such as {program} go before SOURCE" }
   }
 
-  if words.any(word => mentions(word, source.path)) {
+  if words.any(word => source.is_named_in(word)) {
     fail Problem {
       message: "the command names {source.path}, so it could change the source. It runs in a copy, so use relative paths",
     }

@@ -78,9 +78,9 @@ pub fn Source.check_untouched(self) {
   }
 }
 
-// Whether a word of a command has the absolute path `folder` in it, as in `DESTDIR=/src/out`.
-pub fn mentions(word: Str, folder: Str) -> Bool {
-  parts = word.split_text(folder).list()
+// Whether a word of a command has an absolute path to the source in it, as in `DESTDIR=/src/out`.
+pub fn Source.is_named_in(self, word: Str) -> Bool {
+  parts = word.split_text(@path).list()
   for at in 1..parts.size {
     is_joined_before = parts[at - 1].bytes.last() is some(byte) and continues_name(byte)
     is_joined_after = parts[at].bytes.first() is some(byte) and continues_name(byte)
