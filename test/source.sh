@@ -10,6 +10,7 @@ ln -s "$PWD/app/src/a" app/absolute
 ln -s "$PWD/app/not-yet" app/dangling
 ln -s "../../../../../../../../../../../../../../../..$PWD/app/src" app/climbing
 ln -s ../vendor app/vendor
+ln -s /dev/stdout app/log
 ln app/src/b app/hard
 mkfifo app/pipe
 
