@@ -34,6 +34,21 @@ investigate $no_difference 'set -e; umask 022; mkdir once ../once ../../once "$T
 ) > out 2> err || die "expected the build to stay in its copy"
 rm -r "$scratch"/*
 
+# Any link into /proc or /dev is kept as it is, unless it comes back to the source.
+mkdir system
+for target in /proc/self /proc/self/* /proc/thread-self/fd/1 /proc/mounts /proc/1/exe /dev/fd/1 \
+  /dev/std* /dev/null
+do
+  [ "$target" = /proc/self/root ] || ln -s "$target" "system/$(echo "$target" | tr / _)"
+done
+ln -s "/proc/self/root$PWD/system/new" system/back
+expect_exit 0 "$PROGRAM" --scratch "$scratch" --pause 0s --replay path system touch back
+[ ! -e system/new ] || die "the build wrote to the source"
+for link in system/_*; do
+  [ "$(readlink "$scratch"/*/first/"$link")" = "$(readlink "$link")" ] || die "$link was changed"
+done
+rm -r "$scratch"/*
+
 # Root needs no permissions, so it gives up that right for this run.
 drop=
 if [ "$(id -u)" = 0 ]; then drop='setpriv --bounding-set=-dac_override,-dac_read_search'; fi
