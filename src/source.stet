@@ -49,6 +49,12 @@ fn link_target(source: Str, entries: Tree, path: Str) -> Text? {
     return if entry.kind == :link { entry.target } else { none }
   }
 
+  // Links in /proc depend on who looks: /proc/self/cwd is the copy for a build. Only the root
+  // folder is the same for it as for us.
+  if path.starts_with("/proc/") {
+    return if path.ends_with("/root") { "/" } else { none }
+  }
+
   place = system.any_path(path)
   metadata = file_details.metadata(place, false) catch e {
     // What we may not look at, a build can't pass through either, and the same goes for a name
