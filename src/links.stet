@@ -27,6 +27,12 @@ pub fn plan<E>(source: Str, link: Str, target: Str, target_of: fn(Str) -> Text? 
   if target.starts_with("/") { :keep } else { :redirect(absolute(route.end)) }
 }
 
+// Whether the absolute path `path` leads to `source`, or to something in it that needn't exist yet.
+pub fn leads_into<E>(source: Str, path: Str, target_of: fn(Str) -> Text? fails E) -> Bool {
+  top = names(source)
+  follow(top, [], path, target_of) is some(route) and is_within(route.end, top)
+}
+
 data Route { end: List<Text>, leaves_source: Bool = false }
 
 // Follows `target` from the folder `start` as the system would, except that its end needn't exist.

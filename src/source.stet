@@ -84,13 +84,50 @@ pub fn Source.check_untouched(self) {
   }
 }
 
-// Whether a word of a command has an absolute path to the source in it, as in `DESTDIR=/src/out`.
+// Whether a word of a command has an absolute path to the source in it, however that's spelled, as
+// in `DESTDIR=/src/out` or `-C/link-to-src`.
 pub fn Source.is_named_in(self, word: Str) -> Bool {
-  parts = word.split_text(@path).list()
-  for at in 1..parts.size {
-    is_joined_before = parts[at - 1].bytes.last() is some(byte) and continues_name(byte)
-    is_joined_after = parts[at].bytes.first() is some(byte) and continues_name(byte)
-    if not is_joined_before and not is_joined_after { return true }
+  claim never uses files except [files.read]
+
+  for at in 0..word.size {
+    if not starts_path(word.bytes, at) { continue }
+
+    // Any text may follow a slash, and the build can't use a path that the system refuses.
+    is_named = @is_named_first_in(word[at..]) catch io.Error { reason: :denied | :invalid, .. } {
+      false
+    }
+
+    if is_named { return true }
+  }
+
+  false
+}
+
+// A slash after a name is part of a relative path, unless that name is an option such as -C.
+fn starts_path(word: [u8], at: Int) -> Bool {
+  if word[at] != '/' or word.get(at - 1) == '/' { return false }
+  name_start = if word[..at].find_last_where(byte => not continues_name(byte)) is some(last) {
+    last + 1
+  } else {
+    0
+  }
+
+  match word[name_start..at] {
+    [] => true
+    ['-', letter] => letter.is_letter()
+    else => false
+  }
+}
+
+// Nothing marks where the path that `text` starts with ends, so this tries each place that it
+// could.
+fn Source.is_named_first_in(self, text: Str) -> Bool {
+  for end in 1..=min(text.size, max_path_bytes - 1) {
+    next = text.get(end)
+    if next is some(byte) and continues_name(byte) { continue }
+    path = text[..end]
+    if links.leads_into(@path, path, link => link_target(@path, @entries, link)) { return true }
+    if next == '/' and not io.exists(system.any_path(path)) { return false }
   }
 
   false

@@ -46,6 +46,12 @@ test "a word mentions a folder only by its whole path" {
   )
 }
 
+test "text after a slash needn't be a path" {
+  make_source()
+  file_details.make_symlink("/home", "/h")
+  expect not Source.open("/home/app").is_named_in("/h/{each("a ", "é ", "./").repeat(3000)}")
+}
+
 // Where a drawn path may go from each folder. Every step leads somewhere, and some are links.
 const ways: Map<Text, Text> = Map.of_pairs([
   ("/", "home|alias|my home|.|"),
