@@ -27,6 +27,12 @@ expect_exit 1 "$PROGRAM" --scratch "$scratch" app sh -c 'date +%s > stamp'
 expect_findings 'Varies on its own, under identical conditions: stamp' 'Caused by umask: stamp'
 lacks out passed
 
+# Each build's name for this is new, and so it's gone in the next, whatever was changed back.
+investigate 1 'umask 022; touch "app-$(date +%s%N).tar"' --rounds 1
+has out 'Varies on its own'
+lacks out 'Caused by'
+lacks out 'CAUSES'
+
 # This differs in the fourth build alone, which is the first with other timestamps.
 investigate 1 "umask 022; echo >> '$PWD/count'; wc -l < '$PWD/count' | grep -cx 4 > fluke; true"
 expect_findings \
