@@ -120,6 +120,36 @@ fn read_sections(report: Str) -> List<(Text, Listing)> {
   })
 }
 
+type Period = Int where 1 <= it <= 9
+
+test "a name that changes with time is never blamed, and real causes still are" (
+  period: Period,
+  phase: u8,
+  rounds: FewRounds,
+  cause: Changes,
+) {
+  if cause == baseline { return }
+  seen = investigated(rounds: rounds, (changes, position) => {
+    var subjects = List<Subject>()
+    tick = (position + Int(phase) % period) / period
+    if tick > 0 {
+      subjects += [:output("app/at-0", :kind), :output("app/at-{tick}", :kind)]
+    }
+
+    if changes.includes(cause) { subjects.push(contents_of("app/real")) }
+
+    // A cause may decide whether a file is there at all.
+    if changes.includes(cause) and period == 1 { subjects.push(:output("app/extra", :kind)) }
+    subjects
+  })
+
+  blamed = read_sections(rendered(seen, rounds))
+    .filter(((heading, _)) => heading.starts_with("Caused by") or heading.starts_with("Needs"))
+    .map(((_, listed)) => listed)
+  names: List<Text> = if period == 1 { ["real", "extra"] } else { ["real"] }
+  expect blamed == [Listing { changes: cause, names }]
+}
+
 const failure = "the build itself"
 
 // Counts the times that `name` differed under `changes`, and was the same in a baseline build next.
