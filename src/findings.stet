@@ -1,7 +1,9 @@
 // Draws the conclusions of a whole run.
 import ./blame { Rounds, Verdict, bears_out }
 import ./conditions { Changes, Factor, baseline }
-import ./history { History, Subject, Trial, samples_in, took_hold, took_hold_everywhere }
+import ./history {
+  History, Subject, Trial, names_vary, samples_in, took_hold, took_hold_everywhere,
+}
 import ./hold { Hold }
 
 // Groups everything that differed by its verdict. A subject with two causes is in two groups.
@@ -73,7 +75,8 @@ fn verdicts_on(
     }
   }
 
-  blame.judge(seen.samples(subject), in_effect, rounds)
+  needed = if subject is :output(_, :kind) { seen.rounds_for_names(rounds) } else { rounds }
+  blame.judge(seen.samples(subject), in_effect, needed)
 }
 
 spec fn is_under(groups: Map<Verdict, List<Subject>>, verdict: Verdict, subject: Subject) -> Bool {
@@ -100,7 +103,9 @@ spec fn all_earned(groups: Map<Verdict, List<Subject>>, trials: [Trial], rounds:
 // Whether the builds justify listing `subject` under `verdict`.
 spec fn is_earned(verdict: Verdict, subject: Subject, trials: [Trial], rounds: Int) -> Bool {
   varies = any trial in trials { trial.changes == baseline and trial.shows(subject) }
-  is_confirmed = bears_out(samples_in(trials, subject), verdict.changes, rounds)
+  may_be_new_each_time = subject is :output(_, :kind) and names_vary(trials)
+  needed = if may_be_new_each_time { max(rounds, 2) } else { rounds }
+  is_confirmed = bears_out(samples_in(trials, subject), verdict.changes, needed)
     and every factor: Factor {
       if verdict.changes.has(factor) { took_hold(trials, factor) }
     }

@@ -1,6 +1,6 @@
 // What all the builds so far have shown.
-import ./blame { Reading, Sample }
-import ./conditions { Changes, Factor }
+import ./blame { Reading, Rounds, Sample }
+import ./conditions { Changes, Factor, baseline }
 import ./hold { Attempt, Extent, Hold }
 import ./outputs { Aspect }
 
@@ -59,6 +59,14 @@ pub spec fn took_hold_everywhere(trials: [Trial], factor: Factor) -> Bool {
   }
 }
 
+// Whether a path came, went or changed its kind under the baseline conditions.
+pub spec fn names_vary(trials: [Trial]) -> Bool {
+  any trial in trials {
+    trial.changes == baseline
+      and any difference in trial.differences { difference.subject is :output(_, :kind) }
+  }
+}
+
 data Build { changes: Changes, extents: Map<Factor, Extent> }
 
 pub type History {
@@ -72,7 +80,9 @@ pub type History {
   // The distinct results of `samples`. Thousands of files usually share a few of them.
   pub readonly patterns: List<List<Sample>> = [],
   pub readonly builds_with_leftovers: Int = 0,
+  do_names_vary: Bool = false,
 }
+  claim @do_names_vary == names_vary(@trials)
   claim @builds.size == @trials.size
   claim every at in 0..@builds.size {
     @builds[at].changes == @trials[at].changes
@@ -132,6 +142,10 @@ pub fn History.record(edit self, take trial: Trial) {
 
   @trials = proof_only(@trials + [trial])
   @builds.push(Build { changes: trial.changes, extents: trial.extents })
+  if trial.changes == baseline and trial.differences.any(one => one.subject is :output(_, :kind)) {
+    @do_names_vary = true
+  }
+
   if trial.left_processes { @builds_with_leftovers += 1 }
 
   // The outputs that haven't differed yet have a pattern too.
@@ -141,6 +155,14 @@ pub fn History.record(edit self, take trial: Trial) {
 }
 
 pub fn History.size(self) -> Int { @builds.size }
+
+// Returns how many rounds it takes to blame a path's presence on a cause. A name that's new in each
+// build, such as one with the time in it, comes and goes once whatever is changed, but never twice.
+pub fn History.rounds_for_names(self, asked: Rounds) -> Rounds {
+  claim result == if asked == 1 and names_vary(@trials) { 2 } else { asked }
+
+  if @do_names_vary { max(asked, 2) } else { asked }
+}
 
 pub fn History.last_changes(self) -> Changes? { @builds.last()?.changes }
 

@@ -43,7 +43,7 @@ fn confirm<E>(
     if not seen.has_built(rest) and is_suspected(seen, suspect) { seen.record(build(rest)) }
   }
 
-  for _ in 0..rounds {
+  for _ in 0..seen.rounds_for_names(rounds) {
     if not is_suspected(seen, suspect) { return }
     if seen.last_changes() != suspect { seen.record(build(suspect)) }
     seen.record(build(baseline))
