@@ -52,6 +52,12 @@ expect_findings 'Caused by path length: the build itself'
 has out 'failed with exit code 7'
 has out '| name too long'
 
+# Only the first build succeeds, so no variation's files are ever compared.
+investigate 1 "mkdir '$PWD/lock' && pwd > made"
+expect_findings 'Varies on its own, under identical conditions: the build itself'
+lacks out 'no difference'
+has out 'path length (65 bytes longer): NOT TESTED'
+
 investigate $no_difference 'umask 022; echo $$ > log; cat src/* > all' --only all
 
 # Names needn't be text.
