@@ -216,6 +216,14 @@ test "a report is true to the builds, however they behave" (
     if report.contains("{factor.title} (varied): passed") {
       expect factor != stuck and alone.all(build => build.names.is_empty())
     }
+
+    // Whatever its words, a line that clears a variation needs a build whose files were compared.
+    line = report.lines().first_where(one => one.starts_with("  {factor.title} (varied)"))
+      else panic("each variation has a line")
+    if line.ends_with("passed") or line.contains("no difference") {
+      expect factor != stuck
+      expect log.any(build => build.changes.has(factor) and not build.names.has(failure))
+    }
   }
 
   differed = log.any(build => not build.names.is_empty())
