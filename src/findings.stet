@@ -2,9 +2,8 @@
 import ./blame { Rounds, Verdict, bears_out }
 import ./conditions { Changes, Factor, baseline }
 import ./history {
-  History, Subject, Trial, names_vary, samples_in, took_hold, took_hold_everywhere,
+  History, Subject, Trial, names_vary, samples_in, took_hold, took_hold_everywhere, was_compared,
 }
-import ./hold { Hold }
 
 // Groups everything that differed by its verdict. A subject with two causes is in two groups.
 pub fn group(seen: History, rounds: Rounds) -> Map<Verdict, List<Subject>> {
@@ -124,14 +123,20 @@ pub type Standing =
   | blamed_with_others
   | untested  // It didn't fully take hold.
   | unclear   // A difference that has no known cause showed while it was changed.
+  | unbuilt   // Every build with it failed, as builds also do on their own.
   | masked    // It can't be ruled out for what varies on its own.
   | passed
 
-pub fn standing(factor: Factor, hold: Hold, verdicts: [Verdict]) -> Standing {
-  claim (result == :passed)
-    == (hold == :full and every verdict in verdicts {
-      not verdict.changes.has(factor) and verdict.changes != baseline
-    })
+pub fn standing(factor: Factor, seen: History, verdicts: [Verdict]) -> Standing {
+  // It's cleared, wholly or for the outputs that hold still, only if it was really put to the test.
+  claim (result is :passed | :masked)
+    == (took_hold_everywhere(seen.trials, factor)
+      and was_compared(seen.trials, factor)
+      and every verdict in verdicts { not verdict.changes.has(factor) })
+
+  claim if result is :passed | :masked {
+    (result == :passed) == every verdict in verdicts { verdict.changes != baseline }
+  }
 
   claim (result is :blamed | :blamed_with_others)
     == any verdict in verdicts { verdict.label == :caused and verdict.changes.has(factor) }
@@ -144,8 +149,9 @@ pub fn standing(factor: Factor, hold: Hold, verdicts: [Verdict]) -> Standing {
     return if is_enough { :blamed } else { :blamed_with_others }
   }
 
-  if hold != :full { return :untested }
+  if seen.hold(factor) != :full { return :untested }
   if verdicts.any(one => one.changes.has(factor)) { return :unclear }
+  if not seen.has_compared(factor) { return :unbuilt }
   if verdicts.any(one => one.changes == baseline) { :masked } else { :passed }
 }
 

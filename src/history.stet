@@ -59,6 +59,11 @@ pub spec fn took_hold_everywhere(trials: [Trial], factor: Factor) -> Bool {
   }
 }
 
+// Whether a build with `factor` changed succeeded, so that its files were compared.
+pub spec fn was_compared(trials: [Trial], factor: Factor) -> Bool {
+  any trial in trials { trial.changes.has(factor) and not trial.shows(:ending) }
+}
+
 // Whether a path came, went or changed its kind under the baseline conditions.
 pub spec fn names_vary(trials: [Trial]) -> Bool {
   any trial in trials {
@@ -168,6 +173,12 @@ pub fn History.last_changes(self) -> Changes? { @builds.last()?.changes }
 
 pub fn History.has_built(self, changes: Changes) -> Bool {
   @builds.any(build => build.changes == changes)
+}
+
+pub fn History.has_compared(self, factor: Factor) -> Bool {
+  claim result == was_compared(@trials, factor)
+
+  @samples(:ending).any(sample => sample.changes.has(factor) and sample.reading == :same)
 }
 
 // Returns everything that has differed in any build.

@@ -34,7 +34,7 @@ pub fn render(seen: History, setup: Setup) -> Text {
   lines.push("Summary of {seen.size()} builds")
   for factor in Factor.all {
     hold = seen.hold(factor)
-    standing = findings.standing(factor, hold, groups.keys())
+    standing = findings.standing(factor, seen, groups.keys())
     lines.push("  {factor.title} ({setup.variations[factor]}): {describe_standing(standing)}")
     if hold != :full { lines.push("    {describe_hold(factor, hold)}") }
   }
@@ -107,6 +107,7 @@ table describe_standing(standing: Standing) -> Str {
   :blamed_with_others => "CAUSES DIFFERENCES, together with others"
   :untested           => "NOT TESTED"
   :unclear            => "UNCLEAR, because of an unexplained difference"
+  :unbuilt            => "NOT TESTED, because every build with it failed"
   :masked             => "UNCLEAR for what varies on its own, and no difference in the rest"
   :passed             => "passed"
 }
