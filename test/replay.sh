@@ -17,6 +17,12 @@ for build in first second; do has out "$(echo "$scratch"/*/$build/app)"; done
 has "$scratch"/*/first/app/dist/* 0022
 has "$scratch"/*/second/app/dist/* 0007
 
+# It builds in the same place, even if only that run's TMPDIR said where.
+rm -r "$scratch"/*
+expect_exit 1 env TMPDIR="$scratch" "$PROGRAM" --pause 0s app touch made
+expect_exit 1 env TMPDIR="$PWD" sh -c "$(reproduction)"
+has out "$scratch/"
+
 expect_exit 0 "$PROGRAM" --replay timestamps,path --scratch "$scratch" --pause 0s app touch made
 has out 'No difference with timestamps + path length changed'
 
