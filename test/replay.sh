@@ -17,11 +17,22 @@ for build in first second; do has out "$(echo "$scratch"/*/$build/app)"; done
 has "$scratch"/*/first/app/dist/* 0022
 has "$scratch"/*/second/app/dist/* 0007
 
-# It builds in the same place, even if only that run's TMPDIR said where.
-rm -r "$scratch"/*
-expect_exit 1 env TMPDIR="$scratch" "$PROGRAM" --pause 0s app touch made
-expect_exit 1 env TMPDIR="$PWD" sh -c "$(reproduction)"
-has out "$scratch/"
+# It builds in the same place however that was chosen, from any folder and with any TMPDIR.
+# expect_same_place TMPDIR [OPTION...]
+expect_same_place() {
+  temp=$1
+  shift
+  rm -r "$scratch"/*
+  expect_exit 1 env TMPDIR="$temp" "$PROGRAM" --pause 0s --rounds 1 "$@" app touch made
+  expect_exit 1 env TMPDIR="$PWD" sh -c "cd / && $(reproduction)"
+  [ -e "$scratch"/*/second/app/made ] || die "expected the replay to build in $scratch"
+}
+
+ln -s "$scratch" shortcut
+for place in "$scratch" shortcut ./shortcut/; do
+  expect_same_place "$place"
+  expect_same_place "$PWD" --scratch "$place"
+done
 
 expect_exit 0 "$PROGRAM" --replay timestamps,path --scratch "$scratch" --pause 0s app touch made
 has out 'No difference with timestamps + path length changed'
