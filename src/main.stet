@@ -71,10 +71,11 @@ fn read_job(options: Options, source: Source) -> Job {
   Job { program, arguments: words[1..], time_limit: options.timeout }
 }
 
-// Returns the arguments that set up the same builds again, from any folder.
+fn Options.scratch_place(self) -> Path { @scratch?.path() else io.temp_folder() }
+
+// Returns the arguments that set up the same builds again, from any folder and with any TMPDIR.
 fn repeat_arguments(options: Options, source: Source, job: Job) -> List<Text> {
-  var words = List<Text>()
-  if options.scratch is some(place) { words += ["--scratch", io.real_path(place.path())] }
+  var words: List<Text> = ["--scratch", io.real_path(options.scratch_place())]
   if options.timeout != default_timeout { words += ["--timeout", "{options.timeout}"] }
   if options.pause != default_pause { words += ["--pause", "{options.pause}"] }
   for path in options.only { words += ["--only", "./{path}"] }
@@ -138,8 +139,7 @@ fn run(options: Options) -> u8 {
   source = Source.open(options.source.path())
   job = read_job(options, source)
   plan = Plan { job, selection: Selection.new(source.name, options.only), pause: options.pause }
-  place = options.scratch?.path() else io.temp_folder()
-  scratch = Scratch.create(place, source, FileTime.of(Clock.now()))
+  scratch = Scratch.create(options.scratch_place(), source, FileTime.of(Clock.now()))
   answer = {
     if replayed is some(changes) {
       replay(changes, source, scratch, plan)

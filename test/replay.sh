@@ -28,8 +28,7 @@ expect_same_place() {
   [ -e "$scratch"/*/second/app/made ] || die "expected the replay to build in $scratch"
 }
 
-ln -s "$scratch" shortcut
-for place in "$scratch" shortcut ./shortcut/; do
+for place in "$scratch" "$scratch/" "$(realpath --relative-to=. "$scratch")"; do
   expect_same_place "$place"
   expect_same_place "$PWD" --scratch "$place"
 done
