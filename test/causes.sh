@@ -52,6 +52,11 @@ expect_findings 'Caused by path length: the build itself'
 has out 'failed with exit code 7'
 has out '| name too long'
 
+# The folder that holds the copy goes too.
+investigate 1 'mask=$(umask); umask 022; touch made; [ $mask = 0022 ] || rm -r "${PWD%/*}"' --only made
+expect_findings 'Caused by umask: made'
+has out 'made: was a file, is missing'
+
 # Only the first build succeeds, so no variation's files are ever compared.
 investigate 1 "mkdir '$PWD/lock' && pwd > made"
 expect_findings 'Varies on its own, under identical conditions: the build itself'
