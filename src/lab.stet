@@ -90,6 +90,7 @@ pub fn Lab.build(edit self, changes: Changes) -> Trial {
   observed = hold.observe(copied, runner.with_umask(mask, () => @scratch.probe_umask()), folder)
   run = runner.with_umask(mask, () => runner.run(@plan.job, folder, @scratch.temp_path()))
   @source.check_untouched()
+  @scratch.reclaim(changes)
 
   is_first = @first is none
   if is_first {

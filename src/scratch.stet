@@ -130,6 +130,19 @@ pub fn Scratch.probe_umask(self) -> Int {
   mode
 }
 
+// A build may remove, replace or lock the folders above its copy. This makes them usable again, so
+// that whatever it lost shows as missing.
+pub fn Scratch.reclaim(self, changes: Changes) {
+  for path in [Text("work"), holder(changes)] {
+    if file_details.metadata_in(@root, path) is some(found) and found.kind == :folder {
+      file_details.set_metadata(@root, path, mode: found.mode | 0o700)
+    } else {
+      @root.remove(path, durable: false)
+      @root.make_folders(path, durable: false)
+    }
+  }
+}
+
 // What a build left in its copy and beside it.
 pub data Built { folder: io.Folder, entries: Tree }
 
