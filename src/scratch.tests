@@ -42,6 +42,15 @@ test "a copy has the source's contents and modes, and its times unless those are
   source.check_untouched()
 }
 
+test "a time that can't move any further stays where it is" {
+  _ = sample_source()
+  earliest = FileTime.from_seconds(Int.min_value() + 1000)
+  file_details.set_metadata(io.Folder.open_to_edit("/home/app"), "run", modified: earliest)
+  source = Source.open("/home/app")
+  copied = Scratch.create("/scratch", source, now).make_copy(source, Changes { timestamps: true })
+  expect copied["run"].stamp.modified == earliest
+}
+
 test "the varied order reverses each folder's names" {
   source = sample_source()
   entries = source.entries
