@@ -51,6 +51,23 @@ test "a time that can't move any further stays where it is" {
   expect copied["run"].stamp.modified == earliest
 }
 
+test "each time moves by the whole shift, or not at all if there's no room" (offset: u32) {
+  top = io.Folder.open_or_create("/home/app")
+  top.save("a", "")
+  for path in ["", "a"] {
+    seconds = each(Int.min_value() + offset, -Int(offset), Int(offset), Int.max_value() - offset)
+    file_details.set_metadata(top, path, modified: FileTime.from_seconds(seconds))
+  }
+
+  source = Source.open("/home/app")
+  scratch = Scratch.create("/tmp", source, now)
+  for path, entry in scratch.make_copy(source, Changes { timestamps: true }) {
+    was = i128(source.entries[path].stamp.modified.seconds)
+    has_room = was + scratch.time_shift >= Int.min_value()
+    expect entry.stamp.modified.seconds - was == if has_room { scratch.time_shift } else { 0 }
+  }
+}
+
 test "the varied order reverses each folder's names" {
   source = sample_source()
   entries = source.entries
