@@ -80,7 +80,12 @@ pub fn Scratch.make_copy(self, source: Source, changes: Changes) -> Tree {
   for _, path in reverse paths {
     entry = source.entries[path]
     var time = entry.stamp.modified
-    if changes.timestamps { time.seconds += @time_shift }
+
+    // A time with no room to move stays, and the variation has then only partly taken hold.
+    if changes.timestamps and time.seconds.checked_add(@time_shift) is some(moved) {
+      time.seconds = moved
+    }
+
     mode = if entry.kind == :link { none } else { some(entry.mode) }
     file_details.set_metadata(folder, path, mode: mode, modified: time, accessed: time)
   }
