@@ -69,3 +69,8 @@ investigate $no_difference 'umask 022; echo $$ > log; cat src/* > all' --only al
 touch "app/$(printf 'bad\377')"
 investigate 1 'cat bad* > "$(printf "two\nlines\377")"'
 has out 'mode was 0644, is 0660'
+
+# Nor need a link's targets, and the report still shows how they differ.
+investigate 1 '[ $(umask) = 0022 ] && byte=350 || byte=351; ln -s "$(printf "caf\\$byte")" link'
+has out "- \$'caf\\xe8'"
+has out "+ \$'caf\\xe9'"
