@@ -1,6 +1,11 @@
+import io
+import system { FakeDisk, FileTime }
 import ./history { Difference }
 import ./hold { Extent }
 import ./models { changed, contents_of, investigated }
+import ./outputs
+import ./scratch { Built }
+import ./tree { Entry, Stamp }
 
 fn rendered(seen: History, rounds: Rounds = 3) -> Text {
   render(seen, Setup {
@@ -66,6 +71,31 @@ test "a build that never differs passes" {
 test "a file's name can't forge a line of the report" {
   text = rendered(investigated((_, _) => [contents_of("app/a\nResult: reproducible")]))
   expect text.lines().count(line => line.starts_with("Result")) == 1
+}
+
+fn built_with_link(name: Str, target: Str) -> Built {
+  time = FileTime.from_seconds(0)
+  stamp = Stamp { inode: 1, size: 0, modified: time, changed: time }
+  Built {
+    folder: io.Folder.open_or_create("built"),
+    entries: Map.of_pairs([(Text(name), Entry { kind: :link, mode: 0o777, stamp, target })]),
+  }
+}
+
+test "names and link targets that differ look different, and are safe to print" (start: List<u8>)
+    with Fs, Disk, FileInfo, FileControl = FakeDisk.new() {
+  var names = Set<Text>(), targets = Set<Text>()
+  for byte in 0..256 {
+    text = system.decode_file_name(start + [u8(byte)])
+    path = "app/{text}"
+    detail = outputs.describe(built_with_link(path, ""), built_with_link(path, text), path, :target)
+    lines = show(:output(path, :target), detail, Selection.new("app", []))
+    expect not lines.join("").char_list().any(char => char.is_unsafe_to_print())
+    names.add(lines[0])
+    targets.add(Text(lines[2].trim_end()))
+  }
+
+  expect names.size == 256 and targets.size == 256
 }
 
 test "a replay shows its differences, and says if a change didn't fully take hold" {
