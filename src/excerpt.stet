@@ -1,5 +1,7 @@
 // Shows where two files first differ, without reading either into memory.
 import io
+import shlex
+import system
 
 const block_bytes = 65_536
 
@@ -58,6 +60,12 @@ fn line_at(bytes: [u8], at: Int) -> Text {
   start = if bytes[..at].find_last('\n') is some(previous) { previous + 1 } else { 0 }
   end = if bytes[at..].find('\n') is some(next) { at + next + 1 } else { bytes.size }
   "\"{escape(bytes[start..end])}\""
+}
+
+// Quotes a file's name or a link's target as bash would read it, so that each of its bytes shows.
+pub fn quote_name(name: Str) -> Text {
+  if not name.chars.any(char => char.is_unsafe_to_print()) { return shlex.quote(name) }
+  "$'{escape(system.raw_name_bytes(name)).replace("'", "\\'")}'"
 }
 
 fn escape(bytes: [u8]) -> Text {

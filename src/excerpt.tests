@@ -26,6 +26,11 @@ test "anything else is shown in hex" {
   ]
 }
 
+test "a name is quoted only as far as it needs to be" {
+  expect ["lib/a.c", "a b", "it's\n"].map(name => quote_name(name))
+    == ["lib/a.c", "'a b'", `$'it\'s\n'`]
+}
+
 test "finds a difference at the edge of a block" {
   size = each(65_535, 65_536, 65_537, 131_072)
   same = "\n".repeat(size)

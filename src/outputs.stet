@@ -283,8 +283,8 @@ pub fn describe(was: Built, now: Built, path: Str, aspect: Aspect) -> List<Text>
     ]
     :target => [
       "link target differs",
-      "- {was.entries[path].target}",
-      "+ {now.entries[path].target}",
+      "- {excerpt.quote_name(was.entries[path].target)}",
+      "+ {excerpt.quote_name(now.entries[path].target)}",
     ]
   }
 }

@@ -3,6 +3,7 @@ import printf
 import shlex
 import ./blame { Rounds, Verdict }
 import ./conditions { Changes, Factor, baseline }
+import ./excerpt
 import ./findings { Outcome, Standing }
 import ./history { History, Subject, Trial }
 import ./hold { Hold }
@@ -73,7 +74,7 @@ pub fn render_replay(trial: Trial, selection: Selection, kept: [Text]) -> Text {
 fn show(subject: Subject, detail: [Text], selection: Selection) -> List<Text> {
   name = match subject {
     :ending => "the build itself"
-    :output(path, _) => shlex.quote(selection.display(path))
+    :output(path, _) => excerpt.quote_name(selection.display(path))
   }
 
   lines = ["  {name}: {detail[0]}"] + detail[1..].map(line => "      {line}")
