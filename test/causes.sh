@@ -65,6 +65,11 @@ has out 'path length (65 bytes longer): NOT TESTED'
 
 investigate $no_difference 'umask 022; echo $$ > log; cat src/* > all' --only all
 
+# Each build writes over the first one's output, through a hard link to a cache.
+investigate 1 'umask 022; pwd > ../../../cache; ln ../../../cache out' --rounds 1
+expect_findings 'Caused by path length: out'
+has out "out: contents differed, but one of the files has changed since"
+
 # Names needn't be text.
 touch "app/$(printf 'bad\377')"
 investigate 1 'cat bad* > "$(printf "two\nlines\377")"'
