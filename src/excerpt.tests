@@ -37,6 +37,10 @@ test "finds a difference at the edge of a block" {
   expect described(same, same + "x")[0].starts_with("contents differ from line {size + 1},")
 }
 
+test "no lines are shown of files that are the same" (contents: List<u8>) {
+  expect described(contents, contents).size == 1
+}
+
 test "the two lines always show a difference" (start: List<u8>, a: List<u8>, b: List<u8>) {
   if a == b { return }
   lines = described(start + a, start + b)
