@@ -11,9 +11,15 @@ const bytes_after = 50
 
 const hex_row_bytes = 16
 
-// Returns a heading, and then a line from each file.
+// Returns a heading, and then a line from each file unless they have become the same.
 pub fn describe(was: io.File, now: io.File) -> List<Text> {
   (offset, line) = first_mismatch(was, now)
+
+  // A later build can write to the first one's output through a hard link, as to a cache.
+  if offset == was.size() and offset == now.size() {
+    return ["contents differed, but one of the files has changed since"]
+  }
+
   sizes = if was.size() == now.size() {
     ""
   } else {
