@@ -52,6 +52,11 @@ chmod +x app/interpreted
 mkdir elsewhere
 cp app/record elsewhere/installed
 
+# A build gets none of the files that are open here, so the command that's run by hand mustn't.
+without_open_files() {
+  bash -c 'for fd in $(ls /proc/$$/fd); do [ $fd -le 2 ] || exec {fd}>&-; done; exec "$@"' - "$@"
+}
+
 # expect_as_typed PATH COMMAND...
 expect_as_typed() {
   search=$1
@@ -60,7 +65,7 @@ expect_as_typed() {
   mkdir by-hand
   cp -a app by-hand
   # timeout finds and starts a program as a shell does, but has no built-in commands to prefer.
-  (cd by-hand/app && env odd.name=1 IFS=: PATH="$search" timeout 60 "$@")
+  (cd by-hand/app && without_open_files env odd.name=1 IFS=: PATH="$search" timeout 60 "$@")
 
   expect_exit 0 env odd.name=1 IFS=: PATH="$search" \
     "$PROGRAM" --scratch "$scratch" --pause 0s --replay path app "$@"
