@@ -191,6 +191,9 @@ pub fn judge(samples: [Sample], in_effect: Changes, rounds: Rounds) -> List<Verd
 fn fewest_changes(samples: [Sample], changes: Changes) -> Changes {
   claim changes.includes(result)
   claim result == changes or saw(samples, result, :different)
+  claim every sample in samples {
+    if sample.reading == :different and result.includes(sample.changes) { sample.changes == result }
+  }
 
   var fewest = changes
   for sample in samples {

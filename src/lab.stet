@@ -51,6 +51,13 @@ pub fn Lab.build(edit self, changes: Changes) -> Trial {
   // It runs your command, with your time limit.
   claim before runner.run(job, _, _) { job == old @plan.job }
 
+  // It runs in that copy, and the path that's judged is the one that it was given.
+  claim before runner.run(_, place, _) {
+    any Scratch.copy_path(_, _, copied_with) returned top {
+      copied_with == changes and top == place
+    } and any hold.observe(_, _, path) returned _ { path == place }
+  }
+
   // The source is checked after the build, and a change to it is never passed over.
   claim after runner.run(_, _, _) returned _ { Source.check_untouched called }
   claim if succeeds { Source.check_untouched never failed }
