@@ -2,6 +2,9 @@
 
 ## Open questions about the spec
 - **Is `--only dist/x` trouble if the build wrote the link dist, but there's no x where it leads?** Here it is, as a path that leads through a link to nothing. Comparing the link alone would let a misspelled name pass.
+- **Should output that's written through a link out of the source be compared?** With a link `build -> ../build`, every build writes to the real ../build. That's neither fresh nor compared, so the run can pass on a log alone. Here such a link keeps its destination, since it may be an input. Each build could get its own copy of what it leads to, which may be huge. `--only build` is trouble, and never a pass.
+- **Should a source that's already partly built be refused?** make then leaves the old outputs as they are, and the run can pass on a log alone. Here it's trouble only if nothing at all was written at a compared path, since an old output looks like a source file. Requiring `--only` would close most of this.
+- **Should the time limit hold while whydiffer is suspended?** After Ctrl-Z the build runs on, and is stopped only once whydiffer resumes. Ctrl-Z could be ignored, or could pause the build and its clock too.
 
 ## Rules that must always hold
 1. A cause is blamed only if changing it produced the difference and changing it back removed it.
@@ -19,23 +22,27 @@
 - The output is everything in the copy, and beside it, once the build has ended, unless `--only` narrows it.
 - A build runs with the user's rights and no sandbox. The program gives it no way to the source that it knows of, and stops with an error if the source changes anyway.
 - The command sees its own name and arguments as if it were typed in the copy's top folder, where relative entries of PATH start too. A script needs a #! line.
-- An output's presence and kind, contents, mode and link target are judged separately. Its times, owner and extended attributes aren't compared.
+- An output's presence and kind, contents, mode and link target are judged separately. Its times, owner, extended attributes and device numbers aren't compared.
 - The first build has to succeed, and to write something at each compared path. Otherwise the run is trouble and not a pass. For a path with links, it's enough to write one of them, or something where the path ends.
 - Up to its first link, an `--only` path is taken as it's spelled, so `lib/../out` is `out` even if there's no lib. From there on it's followed as the system would.
 - A link may lead out of the copy and back. Links that it passes out there are read but not compared.
 - If an `--only` path leads elsewhere in a later build though its links read the same, that's still a difference in a link's target. If it had no link, the name that became one differs in kind.
 - A later build that fails or runs out of time is a difference in "the build itself", and is traced like any other. Its files aren't compared.
-- A build that succeeds but removes the folder that holds its copy is trouble.
+- If a later build removes or replaces the folder that holds its copy, all that was in it is reported as missing.
 - An output that both differed and matched under the same conditions isn't blamed on anything.
+- Once any name has varied on its own, it takes at least two rounds to blame a cause for a path's presence or kind. A name that's new in each build is listed as unexplained under the changes of the build that had it.
 - Once a cause is found for an output, larger combinations that include it aren't reported for that output. A combination isn't tried if a larger one made no difference.
-- While anything varies on its own, no variation is shown as passed.
+- While anything varies on its own, no variation is shown as passed. One whose builds all failed is then shown as not tested.
 - Creation order is reversed in the source's folders, and not in those that the build makes. It has fully taken hold only if every folder with two or more names lists differently, and there's at least one.
 - A variation that took hold in only part of the source can be blamed, but can't pass.
 - Timestamps all move by the same amount, so make sees the same files as out of date. They move forward if that keeps them in the past, and otherwise back.
 - A longer path is also a different path, so an output that holds its build path is blamed on path length.
-- Each build gets an empty TMPDIR, no input, no OLDPWD and none of the files that were open when the program started. It shares HOME and the other variables, so a cache such as ccache's can hide a difference.
+- Each build gets an empty TMPDIR, no input, no OLDPWD and none of the files that were open when the program started. Nor does it get variables whose names begin with STET_, which Stet holds back. It shares HOME and the other variables, so a cache such as ccache's can hide a difference.
 - A build's leftover processes are killed as soon as its command ends. At the time limit they get SIGTERM, and SIGKILL a second later.
-- In a copy, a link that would lead back to the source leads into the copy, and a relative link that climbs out keeps its destination. Pipes, sockets and devices are left out. The report notes each of these. Hard links become separate files.
-- A run is refused if the scratch folder is in the source, if the command names the source's absolute path, or if a link in the source leads to a folder above it.
+- In a copy, a link that would lead back to the source leads into the copy, and a relative link that climbs out keeps its destination. Pipes, sockets and devices are left out. The report notes each of these. Hard links become separate files, and sparse files take up their full size.
+- A run is refused if the scratch folder is in the source, if the command has an absolute path that reaches the source, or if a link in the source leads to a folder above it.
+- A path in the command is followed through links, and may be joined to a one-letter option, as in `-C/src`. One that only a shell would put together, such as `~/src` or `$SRC`, isn't seen.
+- A scratch folder that's named by a link in /tmp is refused if the link leads out of /tmp.
+- A name or a link target with a control character, or a byte that isn't text, is shown as bash would read it, as in `$'caf\xe9'`.
 - Any write to the source during a run stops it, even a log of the run itself. Reading the source may update its access times.
-- Copies are removed at the end, and after an error or a signal. A replay that finishes keeps its two.
+- Copies are removed at the end, and after an error, SIGINT, SIGTERM or SIGHUP. A replay that finishes keeps its two, in which anything that had to be read has been made readable to its owner.
