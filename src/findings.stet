@@ -18,6 +18,7 @@ pub fn group(seen: History, rounds: Rounds) -> Map<Verdict, List<Subject>> {
   subjects = seen.subjects()
   var groups = Map<Verdict, List<Subject>>()
   for at, subject in subjects {
+    // All that is listed so far was earned, and no subject so far was left out.
     invariant all_earned(groups, seen.trials, rounds)
     invariant every done in subjects[..at] {
       every trial in seen.trials {
