@@ -1,5 +1,6 @@
 // Builds that leave drawn files and links, with the disk itself to say where each path leads.
 import exec { FakeExec, FakeStreams, Script, Scripts }
+import file_details
 import io
 import system { Disks, FakeDisk, FileTime, any_path }
 import unix { FakeProcess, FileControl }
@@ -156,5 +157,93 @@ test "--only compares just what a path leads to, and the links on the way" (
 ) {
   for path in "dist dist/x latest real ../beside dist/../lib real/sub/../x".words() {
     check_only(path, layout(before), layout(before + between))
+  }
+}
+
+// The rest checks builds that act outside the source, where its links may lead.
+
+// Those that are named new don't exist at first.
+const outside_paths = "/home/cache /home/cache/a /home/cache/sub /home/cache/sub/b /home/cache/sub/new /home/cache2/a /home/far/a /home/file /tmp/new /home/new"
+
+// The copies are made in /tmp.
+const outward_targets = "../cache /home/cache/ ../cache/sub ../alias ../alias/a ../cache/hop ../file ../new /home/new one one/sub two/../far /tmp /dev/null main.c"
+
+type Act = look | append | backdated_write | save | remove | chmod | touch | make_folder | make_pipe
+
+fn make_surroundings() {
+  for path in "app/main.c cache/a cache/sub/b cache2/a far/a file".words() {
+    Fs.write_file("/home/{path}", "old")
+  }
+
+  file_details.make_symlink("cache", "/home/alias")
+  file_details.make_symlink("/home/far", "/home/cache/hop")
+}
+
+fn Act.apply(self, path: Path) {
+  match self {
+    :look => _ = io.read(path)
+    :append => io.append_lines(path, "more\n")
+    :backdated_write => {
+      file = io.open_to_write(path)
+      was = file_details.metadata_of(file)
+      file.write_at(0, "new")
+      file_details.set_metadata(file, modified: was.modified)
+    }
+    :save => io.save(path, "old")
+    :remove => if io.exists(path) { io.remove_tree(path) } else { fail io.error(path, :missing) }
+    :chmod => file_details.chmod(path, 0o751)
+    :touch => file_details.set_times(path, FileTime.from_seconds(5), FileTime.from_seconds(5))
+    :make_folder => file_details.make_folder(path, 0o755)
+    :make_pipe => file_details.make_pipe(path, 0o644)
+  }
+}
+
+// Returns the real paths that the source's links lead to now.
+fn link_ends() -> List<Text> {
+  ["one", "two"].filter_map(link => some(io.real_path(any_path("/home/app/{link}"))) catch _ {
+    none
+  })
+}
+
+type QuietBuilds = Int where 0 <= it <= 2
+
+test "a build is trouble exactly when it changes a place that a link leads out to" (
+  choices: [u8; 2],
+  quiet_builds: QuietBuilds,
+  act: Act,
+  has_only: Bool,
+) {
+  make_surroundings()
+  app = io.Folder.open_to_edit("/home/app")
+  for at, link in ["one", "two"] {
+    words = outward_targets.words().list()
+    expect FileControl.any_link_in(words[Int(choices[at]) % words.size], app.handle, link) == :done
+  }
+
+  Exec.register("/proc/self/exe", Script { steps: [:sleep(1m)] })
+  source = Source.open("/home/app")
+  scratch = Scratch.create("/tmp", source, FileTime.of(Clock.now()))
+  job = Job { program: "make", arguments: [], time_limit: 1h }
+  only: List<Text> = if has_only { ["log"] } else { [] }
+  plan = Plan { job, selection: Selection.new("app", only), pause: 0s }
+  var lab = Lab.new(source, scratch, plan)
+
+  path = each(outside_paths.words().list())
+  for number in 0..=quiet_builds {
+    ends_before = link_ends()
+    (was_stopped, has_acted) = tasks.all(
+      () => (some(lab.build(baseline)) catch Problem(_) { none }) is none,
+      () => {
+        _ = tasks.sleep(30s)
+        io.save(any_path("{scratch.copy_path(source, baseline)}/log"), "done")
+        if number < quiet_builds { return false }
+        act.apply(any_path(path)) catch _ { return false }
+        true
+      },
+    )
+
+    is_reached = (ends_before + link_ends()).any(end => "{path}/".starts_with("{end}/"))
+    is_change = has_acted and act is not (:look | :make_pipe)
+    expect was_stopped == (is_change and is_reached and not has_only)
   }
 }
