@@ -1,8 +1,7 @@
 # Notes
 
 ## Open questions about the spec
-- **Is `--only dist/x` trouble if the build wrote the link dist, but there's no x where it leads?** Here it is, as a path that leads through a link to nothing. Comparing the link alone would let a misspelled name pass.
-- **Should output that's written through a link out of the source be compared?** With a link `build -> ../build`, every build writes to the real ../build. That's neither fresh nor compared, so the run can pass on a log alone. Here such a link keeps its destination, since it may be an input. Each build could get its own copy of what it leads to, which may be huge. `--only build` is trouble, and never a pass.
+- **Should a pipe or a socket that comes and goes within one build stop the run, if it's in a watched folder?** Here it does. All that's left of it is the folder's new times, just as after a temporary file or a `touch` of the folder, and rule 9 comes first. Ignoring folders' times would let all three pass.
 - **Should a source that's already partly built be refused?** make then leaves the old outputs as they are, and the run can pass on a log alone. Here it's trouble only if nothing at all was written at a compared path, since an old output looks like a source file. Requiring `--only` would close most of this.
 - **Should the time limit hold while whydiffer is suspended?** After Ctrl-Z the build runs on, and is stopped only once whydiffer resumes. Ctrl-Z could be ignored, or could pause the build and its clock too.
 
@@ -15,6 +14,7 @@
 6. No build runs past its time limit, and nothing that it started is still running when the next begins.
 7. A difference that whydiffer's own way of starting my command would make is never reported as my build's.
 8. A run is never called reproducible if the file or folder that an `--only` path leads to differed between its builds.
+9. Without `--only`, a run never passes if a build changed a watched place outside the source.
 
 ## Other rules that a user would notice
 - "Timestamps" are the modification times of the source's files, and not the clock. An output that holds the time of its build is reported as varying on its own, if the time shows a change during the run.
@@ -25,6 +25,7 @@
 - An output's presence and kind, contents, mode and link target are judged separately. Its times, owner, extended attributes and device numbers aren't compared.
 - The first build has to succeed, and to write something at each compared path. Otherwise the run is trouble and not a pass. For a path with links, it's enough to write one of them, or something where the path ends.
 - Up to its first link, an `--only` path is taken as it's spelled, so `lib/../out` is `out` even if there's no lib. From there on it's followed as the system would.
+- `--only dist/x` is trouble if the link dist leads to no x, even if the build wrote that link.
 - A link may lead out of the copy and back. Links that it passes out there are read but not compared.
 - If an `--only` path leads elsewhere in a later build though its links read the same, that's still a difference in a link's target. If it had no link, the name that became one differs in kind.
 - A later build that fails or runs out of time is a difference in "the build itself", and is traced like any other. Its files aren't compared.
@@ -45,4 +46,6 @@
 - A scratch folder that's named by a link in /tmp is refused if the link leads out of /tmp.
 - A name or a link target with a control character, or a byte that isn't text, is shown as bash would read it, as in `$'caf\xe9'`.
 - Any write to the source during a run stops it, even a log of the run itself. Reading the source may update its access times.
+- A change to a watched place stops a run whoever made it, even if it's a log of the run itself or another run's copies. A new mode, time or owner counts, and so does a new hard link to a file there, as from `cp -l`. It's reported in place of that build's own failure.
+- A watched file that can't be read is still watched. Of a folder that can't be listed, only its presence and mode are.
 - Copies are removed at the end, and after an error, SIGINT, SIGTERM or SIGHUP. A replay that finishes keeps its two, in which anything that had to be read has been made readable to its owner.

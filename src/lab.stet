@@ -10,6 +10,7 @@ import ./runner { Interrupted, Job, Run }
 import ./scratch { Built, Scratch }
 import ./source { Source, is_copied }
 import ./tree { Tree }
+import ./watch { Watch }
 
 const usual_umask = 0o022
 
@@ -32,12 +33,19 @@ pub type Lab {
   source: read Source,
   scratch: read Scratch,
   plan: read Plan,
+  outside: Watch,
   first: Reference? = none,
   builds: Int = 0,
 }
 
 pub fn Lab.new(source: Source, scratch: Scratch, plan: Plan) -> Lab {
-  Lab { source, scratch, plan }
+  claim if succeeds and plan.selection.is_everything() {
+    every _, end in source.outside_ends { result.outside.covers(end) }
+  }
+
+  // Once the outputs are named, a build may write elsewhere, as to a linked cache.
+  ends = if plan.selection.is_everything() { source.outside_ends } else { Map<Text, Text>() }
+  Lab { source, scratch, plan, outside: Watch.start(ends, scratch.path) }
 }
 
 // The first call has to be for a baseline build, and fails unless that succeeds.
@@ -61,6 +69,11 @@ pub fn Lab.build(edit self, changes: Changes) -> Trial {
   // The source is checked after the build, and a change to it is never passed over.
   claim after runner.run(_, _, _) returned _ { Source.check_untouched called }
   claim if succeeds { Source.check_untouched never failed }
+
+  // So are the places that its links lead out to.
+  claim before Watch.check(_) { runner.run returned _ }
+  claim if succeeds { Watch.check returned _ and Watch.check never failed }
+  claim every end: Text { @outside.covers(end) == (old @outside).covers(end) }
 
   // What took hold is judged from this build's own copy.
   claim before hold.observe(copied, _, _) {
@@ -97,6 +110,7 @@ pub fn Lab.build(edit self, changes: Changes) -> Trial {
   observed = hold.observe(copied, runner.with_umask(mask, () => @scratch.probe_umask()), folder)
   run = runner.with_umask(mask, () => runner.run(@plan.job, folder, @scratch.temp_path()))
   @source.check_untouched()
+  @outside.check()
   @scratch.reclaim(changes)
 
   is_first = @first is none

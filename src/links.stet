@@ -27,6 +27,20 @@ pub fn plan<E>(source: Str, link: Str, target: Str, target_of: fn(Str) -> Text? 
   if target.starts_with("/") { :keep } else { :redirect(absolute(route.end)) }
 }
 
+// Returns the real, absolute path where a link ends, which needn't exist, if that's outside the
+// source. The arguments are those of `plan`.
+pub fn outside_end<E>(
+  source: Str,
+  link: Str,
+  target: Str,
+  target_of: fn(Str) -> Text? fails E,
+) -> Text? {
+  top = names(source)
+  below = names(link)
+  route = try follow(top, top + below[..below.size - 1], target, target_of)
+  if is_within(route.end, top) { none } else { absolute(route.end) }
+}
+
 // Whether the absolute path `path` leads to `source`, or to something in it that needn't exist yet.
 pub fn leads_into<E>(source: Str, path: Str, target_of: fn(Str) -> Text? fails E) -> Bool {
   top = names(source)

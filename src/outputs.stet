@@ -26,6 +26,8 @@ pub fn Selection.new(copy_name: Str, given: [Text]) -> Selection {
   Selection { copy_name, given }
 }
 
+pub fn Selection.is_everything(self) -> Bool { @given.is_empty() }
+
 fn not_in_copy(path: Str) -> Problem {
   Problem { message: "--only {path} has to be a relative path, in the source folder or beside it" }
 }

@@ -17,6 +17,8 @@ pub type Source {
   pub readonly entries: Tree,
   // The links that need another target in a copy, and those targets.
   pub readonly redirected: Map<Text, Text>,
+  // The links that lead out of the source, and the real, absolute paths where they end.
+  pub readonly outside_ends: Map<Text, Text>,
 }
 
 pub fn Source.open(given: Path) -> Source {
@@ -27,7 +29,7 @@ pub fn Source.open(given: Path) -> Source {
   name = copy (links.names(path).last() else fail Problem { message: "the source can't be /" })
   entries = tree.list_as_is(folder)
 
-  var redirected = Map<Text, Text>()
+  var redirected = Map<Text, Text>(), outside_ends = Map<Text, Text>()
   for link, entry in entries {
     if entry.kind != :link { continue }
     match links.plan(path, link, entry.target, other => link_target(path, entries, other)) {
@@ -37,9 +39,12 @@ pub fn Source.open(given: Path) -> Source {
         message: "the link {link} leads to a folder above the source, so a build could change the source through it",
       }
     }
+
+    end = links.outside_end(path, link, entry.target, other => link_target(path, entries, other))
+    if end is some(outside) { outside_ends[link] = outside }
   }
 
-  Source { folder, path, name, entries, redirected }
+  Source { folder, path, name, entries, redirected, outside_ends }
 }
 
 // Returns none if there's no link at the absolute path `path`.
@@ -74,7 +79,7 @@ pub fn is_copied(entry: tree.Entry) -> Bool { entry.kind is :file | :folder | :l
 pub fn Source.check_untouched(self) {
   claim never uses files except [files.read]
   claim if succeeds {
-    any tree.list_as_is returned now { tree.is_unchanged(@entries, now) }
+    any tree.list_as_is returned now { tree.is_unchanged(@entries, now, excused: Set()) }
   }
 
   if tree.first_change(@entries, tree.list_as_is(@folder)) is some(path) {

@@ -19,6 +19,12 @@ pub data Entry {
   digest: Digest? = none,    // of a file's contents, once they've been read
 }
 
+// Returns an entry with just what its metadata says.
+pub fn Entry.of(metadata: Metadata) -> Entry {
+  Metadata { kind, mode, inode, size, modified, changed, .. } = metadata
+  Entry { kind, mode, stamp: Stamp { inode, size, modified, changed } }
+}
+
 // Entries by their paths, in which "" is the top. A folder comes before what's in it.
 pub type Tree = Map<Text, Entry>
 
@@ -52,14 +58,14 @@ pub fn list_as_is(top: io.Folder) -> Tree {
 }
 
 fn describe(top: io.Folder, path: Str) -> Entry {
-  Metadata { kind, mode, inode, size, modified, changed, .. } = if path.is_empty() {
+  metadata = if path.is_empty() {
     file_details.metadata_of(top)
   } else {
     file_details.metadata_in(top, path) else fail top.error(path, :missing)
   }
 
-  var entry = Entry { kind, mode, stamp: Stamp { inode, size, modified, changed } }
-  if kind == :link {
+  var entry = Entry.of(metadata)
+  if entry.kind == :link {
     entry.target = system.decode_file_name(file_details.link_target_in(top, path))
   }
 
@@ -80,23 +86,25 @@ pub fn digest_of(file: io.File) -> Digest {
   hash.digest()
 }
 
-pub spec fn is_unchanged(before: Tree, after: Tree) -> Bool {
+pub spec fn is_unchanged(before: Tree, after: Tree, excused: Set<Text>) -> Bool {
   (every path, _ in before { after.has(path) }) and every path, entry in after {
     before.get(path) is some(earlier)
-      and earlier.stamp == entry.stamp
+      and (earlier.stamp == entry.stamp or excused.has(path))
       and earlier.mode == entry.mode
   }
 }
 
-// Returns the path of an entry that was added, removed or written to between two listings.
-pub fn first_change(before: Tree, after: Tree) -> Text? {
-  claim (result is none) == is_unchanged(before, after)
+// Returns the path of an entry that was added, removed or written to between two listings. The
+// stamps of the paths in `excused` may have moved.
+pub fn first_change(before: Tree, after: Tree, excused: Set<Text> = Set()) -> Text? {
+  claim (result is none) == is_unchanged(before, after, excused)
 
   // A folder's stamp moves with its entries, and an entry is the more useful one to name.
   var touched_folder: Text? = none
   for path, entry in after {
     earlier = before.get(path) else return path
-    if earlier.stamp == entry.stamp and earlier.mode == entry.mode { continue }
+    has_moved = earlier.stamp != entry.stamp and not excused.has(path)
+    if not has_moved and earlier.mode == entry.mode { continue }
     if entry.kind != :folder { return path }
     touched_folder = path
   }

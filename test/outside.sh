@@ -55,3 +55,49 @@ ln -s /dev/stdout app/say
 ln -s "$scratch" app/scratch
 investigate $no_difference 'umask 022; cat vendor/v > out; echo x > null; echo x > say'
 expect_passes
+
+# A build that fails or runs out of time is checked too.
+reset
+expect_stopped 1 build build/x 'touch build/x; exit 1'
+expect_stopped 1 build build/x 'rm build/x; sleep 60' --timeout 2s
+expect_stopped 5 build build/y 'touch log; [ $(umask) = 0022 ] || { touch build/y; exit 1; }' --rounds 1
+
+# A file that has come and gone shows in its folder's times.
+expect_stopped 1 build build 'touch log build/temp; rm build/temp'
+
+# Pipes and sockets come in one build and go in the next, and a link out there isn't followed.
+reset
+mkdir far
+ln -s ../far build/hop
+ln -s ../pipe app/pipe
+ln -s /proc app/proc
+ln -s /sys/kernel app/sys
+ln -s "../$(printf '%0300d' 0)" app/long
+investigate $no_difference 'set -e; umask 022; echo done > log; date +%N > build/hop/x
+  for pipe in build/p "$(readlink pipe)"; do rm "$pipe" || mkfifo "$pipe"; done
+  rm build/s || python3 -c "import socket; socket.socket(socket.AF_UNIX).bind(\"build/s\")"'
+expect_passes
+
+# Root needs no permissions, so it gives up that right for these runs.
+drop=
+if [ "$(id -u)" = 0 ]; then drop='setpriv --bounding-set=-dac_override,-dac_read_search'; fi
+if $drop true; then
+  reset
+  mkdir build/shut build/drop build/names locked
+  touch build/names/a locked/a
+  ln -s ../locked app/locked
+  ln -s ../locked/a app/hidden
+  chmod 0 build/shut locked
+  chmod 300 build/drop
+  chmod 400 build/names
+  whydiffer() { $drop "$PROGRAM" --scratch "$scratch" --pause 0s app sh -c "$1"; }
+  expect_exit $no_difference whydiffer 'umask 022; touch log build/drop/$$'
+
+  # What's beside them is still watched, and so is a file that a link names in one.
+  expect_exit 2 whydiffer 'touch log build/z'
+  has err "$here/build/z "
+  ln -s ../build/drop/h app/h
+  expect_exit 2 whydiffer 'touch log h'
+  has err "the link h "
+  chmod 700 build/* locked
+fi
