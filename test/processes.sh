@@ -66,3 +66,17 @@ wait $program || code=$?
 [ $code = 143 ] || die "expected to end by SIGTERM, but got $code"
 [ -z "$(ls -A "$scratch")" ] || die "copies were left after a signal"
 expect_all_stopped
+
+# Ctrl-Z doesn't suspend the run, so the time limit is kept with no SIGCONT. In case it does,
+# timeout ends it.
+timeout -s KILL 9 sh -c 'echo $$ > program; exec "$@"' - "$PROGRAM" --scratch "$scratch" \
+  --timeout 2s app sh -c 'echo $$ >> "$PIDS"; exec sleep 10' > out 2> err &
+for _ in $(seq 80); do [ -s pids ] || sleep 0.1; done
+sleep 1
+kill -TSTP "$(cat program)"
+code=0
+wait $! || code=$?
+[ $code = 2 ] || die "expected exit code 2 after SIGTSTP, but got $code"
+has err "whydiffer: can't be suspended, since builds have a time limit. Ctrl-C stops it"
+has err 'the first build ran out of time'
+expect_all_stopped
