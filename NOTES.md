@@ -3,7 +3,6 @@
 ## Open questions about the spec
 - **Should a pipe or a socket that comes and goes within one build stop the run, if it's in a watched folder?** Here it does. All that's left of it is the folder's new times, just as after a temporary file or a `touch` of the folder, and rule 9 comes first. Ignoring folders' times would let all three pass.
 - **Should a source that's already partly built be refused?** make then leaves the old outputs as they are, and the run can pass on a log alone. Here it's trouble only if nothing at all was written at a compared path, since an old output looks like a source file. Requiring `--only` would close most of this.
-- **Should the time limit hold while whydiffer is suspended?** After Ctrl-Z the build runs on, and is stopped only once whydiffer resumes. Ctrl-Z could be ignored, or could pause the build and its clock too.
 
 ## Rules that must always hold
 1. A cause is blamed only if changing it produced the difference and changing it back removed it.
@@ -15,6 +14,7 @@
 7. A difference that whydiffer's own way of starting my command would make is never reported as my build's.
 8. A run is never called reproducible if the file or folder that an `--only` path leads to differed between its builds.
 9. Without `--only`, a run never passes if a build changed a watched place outside the source.
+10. Ctrl-Z never lets a build run past its time limit.
 
 ## Other rules that a user would notice
 - "Timestamps" are the modification times of the source's files, and not the clock. An output that holds the time of its build is reported as varying on its own, if the time shows a change during the run.

@@ -16,6 +16,7 @@ import ./runner { Interrupted, Job }
 import ./scratch { Scratch }
 import ./search
 import ./source { Source }
+import ./suspend
 
 const default_timeout = 1h
 const default_pause = 2s
@@ -172,8 +173,14 @@ fn main() -> u8 {
   if runner.is_launcher() { return runner.launch() }
 
   options = cli.read<Options>("whydiffer") catch e { return cli.report(e) }
-  (exit_code, received) =
-    sockets.until_signal([:int, :term, :hup], cleanup_time, () => run_or_explain(options))
-  if received is some(signal) { Signals.exit_with_signal(signal) }
-  exit_code
+  sockets.receive_signals([:tstp], ctrl_z => {
+    (exit_code, received) = sockets.until_signal([:int, :term, :hup], cleanup_time, () => {
+      suspend.refuse_during(ctrl_z, () => run_or_explain(options))
+    })
+
+    if received is some(signal) { Signals.exit_with_signal(signal) }
+
+    // After a return, a last Ctrl-Z could still suspend us.
+    tasks.quit(exit_code)
+  })
 }
