@@ -2,7 +2,6 @@
 
 ## Open questions about the spec
 - **Should a pipe or a socket that comes and goes within one build stop the run, if it's in a watched folder?** Here it does. All that's left of it is the folder's new times, just as after a temporary file or a `touch` of the folder, and rule 9 comes first. Ignoring folders' times would let all three pass.
-- **Should a source that's already partly built be refused?** make then leaves the old outputs as they are, and the run can pass on a log alone. Here it's trouble only if nothing at all was written at a compared path, since an old output looks like a source file. Requiring `--only` would close most of this.
 
 ## Rules that must always hold
 1. A cause is blamed only if changing it produced the difference and changing it back removed it.
@@ -24,6 +23,7 @@
 - The command sees its own name and arguments as if it were typed in the copy's top folder, where relative entries of PATH start too. A script needs a #! line.
 - An output's presence and kind, contents, mode and link target are judged separately. Its times, owner, extended attributes and device numbers aren't compared.
 - The first build has to succeed, and to write something at each compared path. Otherwise the run is trouble and not a pass. For a path with links, it's enough to write one of them, or something where the path ends.
+- A partly built source isn't refused. A file or a link counts as written if it's new, or if its mode, inode, size or times changed, even with the same contents.
 - Up to its first link, an `--only` path is taken as it's spelled, so `lib/../out` is `out` even if there's no lib. From there on it's followed as the system would.
 - `--only dist/x` is trouble if the link dist leads to no x, even if the build wrote that link.
 - A link may lead out of the copy and back. Links that it passes out there are read but not compared.

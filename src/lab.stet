@@ -4,7 +4,7 @@ import tasks
 import ./conditions { Changes, Factor, baseline }
 import ./history { Difference, Trial }
 import ./hold { Observed }
-import ./outputs { Outputs, Selection }
+import ./outputs { Outputs, Selection, Tally }
 import ./problem { Problem }
 import ./runner { Interrupted, Job, Run }
 import ./scratch { Built, Scratch }
@@ -19,7 +19,7 @@ const varied_umask = 0o007
 
 pub data Plan { job: Job, selection: Selection, pause: Duration }
 
-type Reference { observed: Observed, built: Built, compared: Outputs }
+type Reference { observed: Observed, built: Built, compared: Outputs, tally: Tally }
   claim is_hashed(@built.entries, @compared)
 
 // Two files without digests would look the same, whatever was in them.
@@ -121,9 +121,10 @@ pub fn Lab.build(edit self, changes: Changes) -> Trial {
 
     var built = @scratch.list_built(changes)
     compared = @plan.selection.settle(@scratch.holder_path(changes), copied, built.entries)
+    tally = @plan.selection.tally(compared, copied, built.entries)
     built.read_digests(path => compared.has(path))
     @scratch.keep_as(changes, "first")
-    @first = Reference { observed, built, compared }
+    @first = Reference { observed, built, compared, tally }
   }
 
   first = @first else panic("the first build was just recorded")
@@ -189,6 +190,8 @@ pub fn Lab.describe_variation(self, factor: Factor) -> Text {
     :path => "{scratch.path_padding} bytes longer"
   }
 }
+
+pub fn Lab.tally(self) -> Tally { @first?.tally else panic("the first build has been run") }
 
 // Says how the copies differ from the source.
 pub fn Lab.notes(self) -> List<Text> {

@@ -103,6 +103,7 @@ fn investigate(options: Options, source: Source, scratch: Scratch, plan: Plan) -
     rounds: options.rounds,
     variations: Map.of(Factor.all, factor => (factor, lab.describe_variation(factor))),
     notes: lab.notes(),
+    tally: lab.tally(),
     program: if Process.program_name() is :ok(name) { name } else { "whydiffer" },
     arguments: repeat_arguments(options, source, plan.job),
   }

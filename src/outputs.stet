@@ -140,6 +140,22 @@ fn Selection.was_written(self, copied: Tree, path: Str, entry: Entry) -> Bool {
   before.mode != entry.mode or (entry.kind != :folder and before.stamp != entry.stamp)
 }
 
+// What a pass rests on: how many paths were compared, and those that the first build wrote. Folders
+// don't count.
+pub data Tally { compared: Int, written: List<Text> }
+
+// `copied` and `built` are what `settle` was given when it returned `chosen`.
+pub fn Selection.tally(self, chosen: Outputs, copied: Tree, built: Tree) -> Tally {
+  var tally = Tally { compared: 0, written: [] }
+  for path, entry in built {
+    if entry.kind == :folder or not chosen.has(path) { continue }
+    tally.compared += 1
+    if @was_written(copied, path, entry) { tally.written.push(path) }
+  }
+
+  tally
+}
+
 // Each is judged separately, so a file's mode can be traced even if its contents never repeat.
 pub type Aspect = kind | contents | mode | target
 

@@ -1,13 +1,16 @@
 // Words the conclusions for the user.
 import printf
 import shlex
+import system
 import ./blame { Rounds, Verdict }
 import ./conditions { Changes, Factor, baseline }
 import ./excerpt
 import ./findings { Outcome, Standing }
 import ./history { History, Subject, Trial }
 import ./hold { Hold }
-import ./outputs { Selection }
+import ./outputs { Selection, Tally }
+
+const max_written_names = 5
 
 // What the report needs to know besides the builds' results.
 pub data Setup {
@@ -15,6 +18,7 @@ pub data Setup {
   rounds: Rounds,
   variations: Map<Factor, Text>,  // how each factor was varied
   notes: List<Text>,
+  tally: Tally,
   // This program, and the arguments that would repeat this run.
   program: Text,
   arguments: List<Text>,
@@ -47,8 +51,20 @@ pub fn render(seen: History, setup: Setup) -> Text {
     )
   }
 
-  lines.push(describe_outcome(findings.outcome(seen)))
+  outcome = findings.outcome(seen)
+  if outcome != :differs { lines.push(describe_tally(setup.tally, setup.selection)) }
+  lines.push(describe_outcome(outcome))
   lines.join("\n") + "\n"
+}
+
+// An old output looks like a source file, so only the user can tell if one wasn't built again.
+fn describe_tally(tally: Tally, selection: Selection) -> Text {
+  paths = tally.written.map(path => system.raw_name_bytes(selection.display(path))).sorted()
+  var names = paths.first_items(max_written_names)
+    .map(path => excerpt.quote_name(system.decode_file_name(path)))
+  if paths.size > names.size { names.push("and {paths.size - names.size} more") }
+  list = if names.is_empty() { "none" } else { names.join(", ") }
+  "Note: compared files that the first build wrote ({paths.size} of {tally.compared}): {list}"
 }
 
 // `kept` has the folders of the two builds.

@@ -13,6 +13,7 @@ fn rendered(seen: History, rounds: Rounds = 3) -> Text {
     rounds,
     variations: Map.of(Factor.all, factor => (factor, Text("varied"))),
     notes: [],
+    tally: Tally { compared: 4, written: ["app/log"] },
     program: "whydiffer",
     arguments: ["/my app", "make"],
   })
@@ -66,6 +67,26 @@ test "a variation that never took hold isn't a pass" {
 test "a build that never differs passes" {
   text = rendered(investigated((_, _) => []))
   expect text.count("passed") == 4 and text.ends_with("reproducible under every variation.\n")
+}
+
+// Returns what the note says after its fixed words, if 9 paths were compared.
+fn tallied(written: List<Text>) -> Text {
+  note = describe_tally(Tally { compared: 9, written }, Selection.new("app", []))
+  note.trim_prefix("Note: compared files that the first build wrote ")
+}
+
+test "the note names up to five files that the first build wrote" {
+  five: List<Text> = ["app/e", "app/d", "app/c", "app/b", "app/a"]
+  expect tallied([]) == "(0 of 9): none"
+  expect tallied(five) == "(5 of 9): a, b, c, d, e"
+  expect tallied(five + ["z.deb"]) == "(6 of 9): ../z.deb, a, b, c, d, and 1 more"
+}
+
+test "the note's names are quoted, and in the order of their own bytes" {
+  not_text = system.decode_file_name([0x80])
+  expect tallied(["app/out/x", "app/out.txt", "app/z\n", "app/read me", "app/Z"])
+    == `(5 of 9): Z, out.txt, out/x, 'read me', $'z\n'`
+  expect tallied(["app/é", "app/{not_text}"]) == `(2 of 9): $'\x80', 'é'`
 }
 
 test "a file's name can't forge a line of the report" {
@@ -266,4 +287,7 @@ test "a report is true to the builds, however they behave" (
   }
 
   expect report.contains("\nResult: {words}") and findings.outcome(seen).exit_code == code
+
+  note = "Note: compared files that the first build wrote (1 of 4): log\n"
+  expect if differed { not report.contains(note) } else { report.contains("\n{note}Result: ") }
 }

@@ -1,5 +1,5 @@
 #!/bin/sh
-# --only compares what a path leads to, and the links on the way.
+# --only compares what a path leads to, and the links on the way. A pass says what was compared.
 set -eu
 . "$(dirname "$0")/helpers.sh"
 use_each_scratch
@@ -37,18 +37,45 @@ done
 # With one file in the source, creation order can't take hold.
 rm -r app/src
 echo a > app/a
-cat > expected <<'EOF'
+
+# expect_tally WORDS checks the whole report.
+expect_tally() {
+  diff - out <<EOF
 Summary of 7 builds
   file creation order (reversed): NOT TESTED
     It never took hold: every folder listed its files in the same order. If any has two files, try --scratch on a tmpfs, such as /dev/shm.
   timestamps (397 days earlier): passed
   umask (007 instead of 022): passed
   path length (65 bytes longer): passed
+Note: compared files that the first build wrote $1
 Result: inconclusive. No difference was found, but not every variation took hold.
 EOF
+}
+
 investigate 3 'umask 022; mkdir real; cp a real/x; pwd > real/y; ln -s real dist' --only dist/x
-diff expected out
+expect_tally '(2 of 2): dist, real/x'
+investigate 2 'mkdir real; touch real/y; ln -s real dist' --only dist/x
+[ ! -s out ] || die "expected no report"
+has err link
 
 # A link further down is compared by its target alone.
 investigate 3 'umask 022; mkdir dist; pwd > log; ln -s ../log dist/log' --only dist
-diff expected out
+expect_tally '(1 of 1): dist/log'
+
+# A pass says what it rests on, with --only or without.
+investigate 3 'umask 022; mkdir out; touch out/e out/d out/c out/b out/a Z ../pkg.deb'
+expect_tally '(7 of 8): ../pkg.deb, Z, out/a, out/b, out/c, and 2 more'
+investigate 3 "umask 022; echo more >> a; ln -s a link; mkdir out; touch out/x out.txt 'read me'"
+expect_tally "(5 of 5): a, link, out.txt, out/x, 'read me'"
+investigate 3 'umask 022; mkdir out'
+expect_tally '(0 of 1): none'
+
+# The source is partly built.
+rm app/a
+echo old > app/h
+investigate 3 'umask 022; [ -e h ] || pwd > h; echo ok > log'
+expect_tally '(1 of 2): log'
+mkdir app/dist
+mv app/h app/dist/old
+investigate 3 'umask 022; echo ok > dist/stamp; pwd > log' --only dist --only dist/stamp
+expect_tally '(1 of 2): dist/stamp'

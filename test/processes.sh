@@ -28,6 +28,8 @@ END
 
 investigate $no_difference 'sh litter.sh'
 has out 'processes were left running by 7 builds'
+[ "$(tail -n 2 out | head -n 1)" = 'Note: compared files that the first build wrote (1 of 5): made' ] ||
+  die "expected the note on compared files to be the last"
 expect_all_stopped
 
 investigate 2 'sh litter.sh; trap "" TERM; echo $$ >> "$PIDS"; exec sleep 60' --timeout 2s

@@ -35,6 +35,7 @@ done
 
 expect_exit 0 "$PROGRAM" --replay timestamps,path --scratch "$scratch" --pause 0s app touch made
 has out 'No difference with timestamps + path length changed'
+lacks out 'Note:'
 
 mkdir empty
 expect_exit 3 "$PROGRAM" --replay order --scratch "$scratch" --pause 0s empty touch made
