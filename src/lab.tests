@@ -198,10 +198,20 @@ fn Act.apply(self, path: Path) {
   }
 }
 
-// Returns the real paths that the source's links lead to now.
-fn link_ends() -> List<Text> {
-  ["one", "two"].filter_map(link => some(io.real_path(any_path("/home/app/{link}"))) catch _ {
-    none
+// Returns the real paths that the links in the copy at `top` lead to now.
+fn link_ends(top: Str) -> List<Text> {
+  ["one", "two"].filter_map(link => some(io.real_path(any_path("{top}/{link}"))) catch _ { none })
+}
+
+// Does `act` at `path`, and returns whether that changed a place that the copy's links lead to.
+fn changes_linked_place(act: Act, path: Str, top: Str) -> Bool {
+  ends_before = link_ends(top)
+  act.apply(any_path(path)) catch _ { return false }
+  if act is :look | :make_pipe { return false }
+
+  // An end also goes when a folder above it is removed.
+  (ends_before + link_ends(top)).any(end => {
+    "{path}/".starts_with("{end}/") or not io.exists(any_path(end))
   })
 }
 
@@ -229,21 +239,17 @@ test "a build is trouble exactly when it changes a place that a link leads out t
   var lab = Lab.new(source, scratch, plan)
 
   path = each(outside_paths.words().list())
+  top = scratch.copy_path(source, baseline)
   for number in 0..=quiet_builds {
-    ends_before = link_ends()
-    (was_stopped, has_acted) = tasks.all(
+    (was_stopped, has_changed) = tasks.all(
       () => (some(lab.build(baseline)) catch Problem(_) { none }) is none,
       () => {
         _ = tasks.sleep(30s)
-        io.save(any_path("{scratch.copy_path(source, baseline)}/log"), "done")
-        if number < quiet_builds { return false }
-        act.apply(any_path(path)) catch _ { return false }
-        true
+        io.save(any_path("{top}/log"), "done")
+        number == quiet_builds and changes_linked_place(act, path, top)
       },
     )
 
-    is_reached = (ends_before + link_ends()).any(end => "{path}/".starts_with("{end}/"))
-    is_change = has_acted and act is not (:look | :make_pipe)
-    expect was_stopped == (is_change and is_reached and not has_only)
+    expect was_stopped == (has_changed and not has_only)
   }
 }
