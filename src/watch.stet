@@ -110,6 +110,7 @@ fn first_change(was: View, now: View) -> Text? {
   // A folder's stamp also moves for what we don't watch in it, or can't see.
   var excused = Set<Text>()
   for path, entry in now.entries {
+    // No file or link is ever excused.
     invariant every folder in excused {
       was.entries.get(folder)?.kind == :folder and now.entries.get(folder)?.kind == :folder
     }

@@ -18,3 +18,14 @@ name=$(printf '%0250d' 0)
 mkdir -p "app/$(for _ in $(seq 20); do printf '%s/' "$name"; done)"
 investigate 1 'find . -type d -name "0*" -execdir touch made ";"' --rounds 1
 [ "$(grep -c ': mode was' out)" = 20 ] || die "expected every level to be listed"
+
+# A watched folder is watched all the way down, whatever its names are.
+mv app "$(printf 'bad\377')"
+mkdir app
+ln -s "$(printf '../bad\377')" app/deep
+for file in "$(printf 'bad\377')" .hidden.tmp; do
+  export FILE="$file"
+  find app/deep/ -mindepth 20 -type d -execdir touch "$FILE" ';'
+  investigate 2 'touch log; find deep/ -mindepth 20 -type d -execdir touch "$FILE" ";"'
+  has err 'the link deep leads out of the source'
+done
