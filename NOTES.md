@@ -1,7 +1,9 @@
 # Notes
 
 ## Open questions about the spec
-- **Should a pipe or a socket that comes and goes within one build stop the run, if it's in a watched folder?** Here it does. All that's left of it is the folder's new times, just as after a temporary file or a `touch` of the folder, and rule 9 comes first. Ignoring folders' times would let all three pass.
+- **Is it right that an archive with over 1,000,000 members, or over 100 MB of names, isn't opened?** The ticket gives no such limits. But a few kilobytes can unpack to 70 million empty members within the 4 GiB, which would use up the memory, and rule 13 comes first.
+- **Does a tar inside a gzip count once or twice toward the 4 GiB?** Here it's once, so an x.tar.gz that unpacks to 3 GiB is opened. What counts is the outer archive's members, and all that's decompressed further in.
+- **If a cause damages an archive whose members also vary on their own, should it be blamed for `contents differ`?** Here that's unexplained, since changing it back doesn't make the contents the same, and rules 1 and 2 come first.
 
 ## Rules that must always hold
 1. A cause is blamed only if changing it produced the difference and changing it back removed it.
@@ -14,6 +16,9 @@
 8. A run is never called reproducible if the file or folder that an `--only` path leads to differed between its builds.
 9. Without `--only`, a run never passes if a build changed a watched place outside the source.
 10. Ctrl-Z never lets a build run past its time limit.
+11. Looking inside never changes whether two builds differ. Archives whose bytes differ never pass, and identical ones never differ.
+12. A member that varies on its own is never blamed, and doesn't hide another member's cause.
+13. No archive, however damaged or hostile, makes whydiffer crash, hang, or write outside its scratch folder.
 
 ## Other rules that a user would notice
 - "Timestamps" are the modification times of the source's files, and not the clock. An output that holds the time of its build is reported as varying on its own, if the time shows a change during the run.
@@ -22,6 +27,12 @@
 - A build runs with the user's rights and no sandbox. The program gives it no way to the source that it knows of, and stops with an error if the source changes anyway.
 - The command sees its own name and arguments as if it were typed in the copy's top folder, where relative entries of PATH start too. A script needs a #! line.
 - An output's presence and kind, contents, mode and link target are judged separately. Its times, owner, extended attributes and device numbers aren't compared.
+- A member's presence and kind, contents, mode, link target and time are judged separately, and so are an archive's order and its packing. Anything else in an archive, such as an owner or a zip's extra times, is packing, and shows only if nothing inside differs.
+- A build never counts as removing a member's difference if it lacks the member or couldn't open an archive around it. Nor does it for an archive's packing or whole contents, if something inside differed. Order is judged in any build that opened the archive, on the members that it shares with the first.
+- An archive is told by how it starts. So a zip behind a script, a tar with no members, a V7 tar and a thin ar are plain files.
+- A tar without its two closing blocks is damaged, and so is a gzip that's followed by anything but zeros or another gzip. Bytes after the end of a tar or a zip are packing.
+- A zip's member that has no Unix mode has the mode 0000. A fraction of a second is kept to the nanosecond, and shown without final zeros.
+- `(unpacked)` is left out only right before a name, so the order of a compressed tar is shown under `x.tar.gz > (unpacked)`. Lines about order and packing are never left out.
 - The first build has to succeed, and to write something at each compared path. Otherwise the run is trouble and not a pass. For a path with links, it's enough to write one of them, or something where the path ends.
 - A partly built source isn't refused. A file or a link counts as written if it's new, or if its mode, inode, size or times changed, even with the same contents.
 - Up to its first link, an `--only` path is taken as it's spelled, so `lib/../out` is `out` even if there's no lib. From there on it's followed as the system would.
@@ -31,7 +42,7 @@
 - A later build that fails or runs out of time is a difference in "the build itself", and is traced like any other. Its files aren't compared.
 - If a later build removes or replaces the folder that holds its copy, all that was in it is reported as missing.
 - An output that both differed and matched under the same conditions isn't blamed on anything.
-- Once any name has varied on its own, it takes at least two rounds to blame a cause for a path's presence or kind. A name that's new in each build is listed as unexplained under the changes of the build that had it.
+- Once any file's or member's name has varied on its own, it takes at least two rounds to blame a cause for a path's or a member's presence or kind. A name that's new in each build is listed as unexplained under the changes of the build that had it.
 - Once a cause is found for an output, larger combinations that include it aren't reported for that output. A combination isn't tried if a larger one made no difference.
 - While anything varies on its own, no variation is shown as passed. One whose builds all failed is then shown as not tested.
 - Creation order is reversed in the source's folders, and not in those that the build makes. It has fully taken hold only if every folder with two or more names lists differently, and there's at least one.
@@ -47,5 +58,6 @@
 - A name or a link target with a control character, or a byte that isn't text, is shown as bash would read it, as in `$'caf\xe9'`.
 - Any write to the source during a run stops it, even a log of the run itself. Reading the source may update its access times.
 - A change to a watched place stops a run whoever made it, even if it's a log of the run itself or another run's copies. A new mode, time or owner counts, and so does a new hard link to a file there, as from `cp -l`. It's reported in place of that build's own failure.
+- A pipe or a socket that comes and goes within one build, in a watched folder, stops the run, since it moves the folder's times.
 - A watched file that can't be read is still watched. Of a folder that can't be listed, only its presence and mode are.
 - Copies are removed at the end, and after an error, SIGINT, SIGTERM or SIGHUP. A replay that finishes keeps its two, in which anything that had to be read has been made readable to its owner.
