@@ -1,7 +1,7 @@
-// Shows where two files first differ, without reading either into memory.
-import io
+// Shows where two files or members first differ, without reading either into memory.
 import shlex
 import system
+import ./span { Span }
 
 const block_bytes = 65_536
 
@@ -12,23 +12,23 @@ const bytes_after = 50
 const hex_row_bytes = 16
 
 // Returns a heading, and then a line from each file unless they have become the same.
-pub fn describe(was: io.File, now: io.File) -> List<Text> {
+pub fn describe(was: Span, now: Span) -> List<Text> {
   (offset, line) = first_mismatch(was, now)
 
   // A later build can write to the first one's output through a hard link, as to a cache.
-  if offset == was.size() and offset == now.size() {
+  if offset == was.size and offset == now.size {
     return ["contents differed, but one of the files has changed since"]
   }
 
-  sizes = if was.size() == now.size() {
+  sizes = if was.size == now.size {
     ""
   } else {
-    ", and the size goes from {was.size()} to {now.size()}"
+    ", and the size goes from {was.size} to {now.size}"
   }
 
   start = max(offset - bytes_before, 0)
-  old_text = read_up_to(was, start, offset - start + bytes_after)
-  new_text = read_up_to(now, start, offset - start + bytes_after)
+  old_text = was.read_up_to(start, offset - start + bytes_after)
+  new_text = now.read_up_to(start, offset - start + bytes_after)
   if is_text(old_text) and is_text(new_text) {
     return [
       "contents differ from line {line}{sizes}",
@@ -42,21 +42,17 @@ pub fn describe(was: io.File, now: io.File) -> List<Text> {
 }
 
 // Returns the number of bytes that both files start with, and the line on which those end.
-fn first_mismatch(a: io.File, b: io.File) -> (Int, Int) {
+fn first_mismatch(a: Span, b: Span) -> (Int, Int) {
   var offset = 0, line = 1
   loop {
-    left = read_up_to(a, offset, block_bytes)
-    right = read_up_to(b, offset, block_bytes)
+    left = a.read_up_to(offset, block_bytes)
+    right = b.read_up_to(offset, block_bytes)
     var same = 0
     while same < left.size and same < right.size and left[same] == right[same] { same += 1 }
     offset += same
     line += left[..same].count(byte => byte == '\n')
     if same < block_bytes { return (offset, line) }
   }
-}
-
-fn read_up_to(file: io.File, start: Int, size: Int) -> List<u8> {
-  file.read_exact(start, min(size, file.size() - start)) else fail file.error(:changed)
 }
 
 fn is_text(bytes: [u8]) -> Bool { bytes.all(byte => byte >= ' ' or byte is '\t' | '\n' | '\r') }
@@ -89,8 +85,8 @@ fn escape(bytes: [u8]) -> Text {
   shown
 }
 
-fn hex_row(file: io.File, start: Int) -> Text {
-  bytes = read_up_to(file, start, hex_row_bytes)
+fn hex_row(file: Span, start: Int) -> Text {
+  bytes = file.read_up_to(start, hex_row_bytes)
   digits = bytes.map(byte => Int(byte).hex(2)).join(" ")
   letters = bytes.map(byte => if byte is ' '..='~' { "{Char(byte)}" } else { "." }).join("")
   "{start.hex(8)}  {digits.pad_end(3 * hex_row_bytes)} |{letters}|"

@@ -1,3 +1,4 @@
+import io
 import system { FakeDisk }
 
 with Fs, Disk, FileInfo, FileControl = FakeDisk.new()
@@ -5,7 +6,7 @@ with Fs, Disk, FileInfo, FileControl = FakeDisk.new()
 fn described(was: [u8], now: [u8]) -> List<Text> {
   io.save("was", was)
   io.save("now", now)
-  describe(io.open("was"), io.open("now"))
+  describe(Span.of(io.open("was")), Span.of(io.open("now")))
 }
 
 test "text is shown by its first differing line" {

@@ -8,6 +8,7 @@ import ./links
 import ./problem { Problem }
 import ./routes
 import ./scratch { Built }
+import ./span { Span }
 import ./tree { Entry, Tree }
 
 // The paths that the user chose. They start at the copy's top. With none, everything is compared.
@@ -289,7 +290,7 @@ table describe_kind(kind: FileKind?) -> Str {
 // Describes a difference that `compare` found between two builds.
 pub fn describe(was: Built, now: Built, path: Str, aspect: Aspect) -> List<Text> {
   match aspect {
-    :contents => excerpt.describe(was.folder.open(path), now.folder.open(path))
+    :contents => excerpt.describe(Span.of(was.folder.open(path)), Span.of(now.folder.open(path)))
     :kind => [
       "was {describe_kind(was.entries.get(path)?.kind)}, is {describe_kind(now.entries.get(path)?.kind)}",
     ]
