@@ -2,12 +2,28 @@
 import ./blame { Reading, Rounds, Sample }
 import ./conditions { Changes, Factor, baseline }
 import ./hold { Attempt, Extent, Hold }
+import ./location { Location }
 import ./outputs { Aspect }
 
 // One thing that can differ between builds.
 pub type Subject =
   | ending  // whether the build succeeds
-  | output(Text, Aspect)
+  | output(Location, Aspect)
+
+// Whether it takes opening `archive` to see this.
+pub spec fn Subject.is_inside(self, archive: Location) -> Bool {
+  self is :output(location, aspect)
+    and location.is_within(archive)
+    and (location != archive or aspect is :order | :packing)
+}
+
+fn Subject.archives_around(self) -> List<Location> {
+  claim every archive: Location { result.has(archive) == @is_inside(archive) }
+
+  :output(location, aspect) = self else return []
+  count = if aspect is :order | :packing { location.steps.size + 1 } else { location.steps.size }
+  List.filled_by(count, size => Location { path: location.path, steps: location.steps[..size] })
+}
 
 // `detail` has the lines that show it.
 pub data Difference { subject: Subject, detail: List<Text> }
@@ -27,16 +43,29 @@ spec fn is_among(differences: [Difference], subject: Subject) -> Bool {
   any difference in differences { difference.subject == subject }
 }
 
-// A build says nothing about an output if it failed, or if that output is missing or of another
-// kind.
+// Whether the file or member at `location` is missing or of another kind.
+spec fn Trial.lacks(self, location: Location) -> Bool { @shows(:output(location, :kind)) }
+
+// An archive's contents differ as a whole only if it couldn't be opened.
+spec fn Trial.hides_inside(self, archive: Location) -> Bool {
+  @lacks(archive) or @shows(:output(archive, :contents))
+}
+
+spec fn differs_inside(differences: [Difference], archive: Location) -> Bool {
+  any difference in differences { difference.subject.is_inside(archive) }
+}
+
+// A build says nothing about a difference that couldn't have shown in it.
 pub spec fn Trial.reading(self, subject: Subject) -> Reading {
   if @shows(subject) { return :different }
   match subject {
     :ending => :same
-    :output(path, _) => if @shows(:ending) or @shows(:output(path, :kind)) {
-      :unknown
-    } else {
-      :same
+    :output(location, aspect) => {
+      is_hidden = @shows(:ending)
+        or @lacks(location)
+        or (any archive: Location { subject.is_inside(archive) and @hides_inside(archive) })
+        or (aspect is :contents | :packing and differs_inside(@differences, location))
+      if is_hidden { :unknown } else { :same }
     }
   }
 }
@@ -64,7 +93,7 @@ pub spec fn was_compared(trials: [Trial], factor: Factor) -> Bool {
   any trial in trials { trial.changes.has(factor) and not trial.shows(:ending) }
 }
 
-// Whether a path came, went or changed its kind under the baseline conditions.
+// Whether a path or a member came, went or changed its kind under the baseline conditions.
 pub spec fn names_vary(trials: [Trial]) -> Bool {
   any trial in trials {
     trial.changes == baseline
@@ -72,7 +101,8 @@ pub spec fn names_vary(trials: [Trial]) -> Bool {
   }
 }
 
-data Build { changes: Changes, extents: Map<Factor, Extent> }
+// `opened` has the archives in which something differed.
+data Build { changes: Changes, extents: Map<Factor, Extent>, opened: Set<Location> }
 
 pub type History {
   // Every build as it was recorded. Only claims read this, since it would be too large to keep.
@@ -92,6 +122,12 @@ pub type History {
   claim every at in 0..@builds.size {
     @builds[at].changes == @trials[at].changes
       and identical(@builds[at].extents, @trials[at].extents)
+  }
+
+  claim every at in 0..@builds.size {
+    every archive: Location {
+      @builds[at].opened.has(archive) == differs_inside(@trials[at].differences, archive)
+    }
   }
 
   // No difference is lost or made up, and each has its lines.
@@ -146,7 +182,8 @@ pub fn History.record(edit self, take trial: Trial) {
   }
 
   @trials = proof_only(@trials + [trial])
-  @builds.push(Build { changes: trial.changes, extents: trial.extents })
+  opened = archives_with(trial.differences)
+  @builds.push(Build { changes: trial.changes, extents: trial.extents, opened })
   if trial.changes == baseline and trial.differences.any(one => one.subject is :output(_, :kind)) {
     @do_names_vary = true
   }
@@ -154,9 +191,17 @@ pub fn History.record(edit self, take trial: Trial) {
   if trial.left_processes { @builds_with_leftovers += 1 }
 
   // The outputs that haven't differed yet have a pattern too.
-  var patterns = Set.of([@output_samples([], [])])
+  var patterns = Set.of([@output_samples([], _ => false)])
   for subject, _ in @differed_in { patterns.add(@samples(subject)) }
   @patterns = patterns.keys()
+}
+
+fn archives_with(differences: [Difference]) -> Set<Location> {
+  claim every archive: Location { result.has(archive) == differs_inside(differences, archive) }
+
+  var archives = Set<Location>()
+  for difference in differences { archives.extend(difference.subject.archives_around()) }
+  archives
 }
 
 pub fn History.size(self) -> Int { @builds.size }
@@ -201,18 +246,37 @@ pub fn History.samples(self, subject: Subject) -> List<Sample> {
   differed = @positions(subject)
   match subject {
     :ending => @samples_by(at => if differed.has(at) { :different } else { :same })
-    :output(path, _) => @output_samples(differed, @positions(:output(path, :kind)))
+    :output(location, aspect) => {
+      lacking = @positions(:output(location, :kind))
+      unopened = @positions_hiding(subject)
+
+      // What differs inside an archive is recorded in place of these.
+      is_whole = aspect is :contents | :packing
+      @output_samples(differed, at => {
+        lacking.has(at) or unopened.has(at) or (is_whole and @builds[at].opened.has(location))
+      })
+    }
   }
 }
 
+// Returns the builds that lacked an archive around `subject`, or couldn't open one.
+fn History.positions_hiding(self, subject: Subject) -> List<Int> {
+  var positions = List<Int>()
+  for archive in subject.archives_around() {
+    positions += @positions(:output(archive, :kind)) + @positions(:output(archive, :contents))
+  }
+
+  positions
+}
+
 // A file that's missing, or has become a folder, doesn't have the same contents or mode as before.
-// So such a build can't count as one that removed a difference in those.
-fn History.output_samples(self, differed: [Int], changed_kind: [Int]) -> List<Sample> {
+// So a build that hides a difference in such a way can't count as one that removed it.
+fn History.output_samples(self, differed: [Int], is_hidden: fn(Int) -> Bool) -> List<Sample> {
   failed = @positions(:ending)
   @samples_by(at => {
     if differed.has(at) {
       :different
-    } else if failed.has(at) or changed_kind.has(at) {
+    } else if failed.has(at) or is_hidden(at) {
       :unknown
     } else {
       :same

@@ -4,6 +4,7 @@ import tasks
 import ./conditions { Changes, Factor, baseline }
 import ./history { Difference, Trial }
 import ./hold { Observed }
+import ./location { Location }
 import ./outputs { Outputs, Selection, Tally }
 import ./problem { Problem }
 import ./runner { Interrupted, Job, Run }
@@ -150,8 +151,9 @@ fn Lab.differences(self, first: Reference, changes: Changes, run: Run) -> List<D
       result.size == 1 and result[0].subject == :ending
     } else {
       any Outputs.compare returned found {
-        result.size == found.size
-          and every at, one in found { result[at].subject == :output(one.0, one.1) }
+        result.size == found.size and every at, one in found {
+          result[at].subject == :output(Location { path: one.0 }, one.1)
+        }
       }
     }
   }
@@ -165,7 +167,7 @@ fn Lab.differences(self, first: Reference, changes: Changes, run: Run) -> List<D
   found = first.compared.compare(first.built.entries, built.entries, @scratch.holder_path(changes))
   found.map(((path, aspect)) => {
     Difference {
-      subject: :output(path, aspect),
+      subject: :output(Location { path }, aspect),
       detail: outputs.describe(first.built, built, path, aspect),
     }
   })

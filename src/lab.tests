@@ -126,8 +126,12 @@ fn check_only(path: Str, first: Map<Place, Node>, second: Map<Place, Node>) {
   expect accepted is not none
   (found, now) = build(edit lab, path, second)
   differences = found else panic("a later build is never trouble")
-  listed =
-    differences.filter_map(one => if one.subject is :output(at, _) { some(Text(at)) } else { none })
+  listed = differences.filter_map(one => if one.subject is :output(at, _) {
+    some(Text(at.path))
+  } else {
+    none
+  })
+
   expect Set.of(differences.map(one => one.subject)).size == differences.size
 
   // The harm: the path shows something else, and the builds are called the same.

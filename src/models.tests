@@ -3,6 +3,8 @@ import ./blame { Rounds }
 import ./conditions { Changes, Factor }
 import ./history { Difference, History, Subject, Trial }
 import ./hold { Extent }
+import ./location { Location, Step }
+import ./outputs { Aspect }
 import ./search
 
 // Takes the initials of the factors.
@@ -10,7 +12,16 @@ pub fn changed(initials: Str) -> Changes {
   Changes.of(Factor.all.filter(factor => initials.has(factor.name[0])))
 }
 
-pub fn contents_of(path: Str) -> Subject { :output(path, :contents) }
+pub fn contents_of(path: Str) -> Subject { :output(Location { path }, :contents) }
+
+pub fn kind_of(path: Str) -> Subject { :output(Location { path }, :kind) }
+
+// Reads a location such as "x.tar.gz>>lib.a>a.o", in which an empty name is a gzip's member.
+pub fn inside(names: Str, aspect: Aspect) -> Subject {
+  parts = names.split('>').list()
+  steps = parts[1..].map(name => if name == "" { Step.unpacked } else { :named(name.bytes, 1) })
+  :output(Location { path: parts[0], steps }, aspect)
+}
 
 // `differs` gets a build's changes and its position, and says how it differs from the first. The
 // factors in `stuck` never take hold.

@@ -158,14 +158,21 @@ pub fn Selection.tally(self, chosen: Outputs, copied: Tree, built: Tree) -> Tall
 }
 
 // Each is judged separately, so a file's mode can be traced even if its contents never repeat.
-pub type Aspect = kind | contents | mode | target
+pub type Aspect =
+  | kind
+  | contents
+  | mode
+  | target
+  | time     // only of an archive's member
+  | order    // of the members that an archive has in both builds
+  | packing  // an archive's bytes, when nothing in it differs
 
 // Whether one path differs between two builds in `aspect`. It's none in a build that doesn't have
 // it.
 pub spec fn differs_in(aspect: Aspect, was: read Entry?, now: read Entry?) -> Bool {
   if was is some(a) and now is some(b) and a.kind == b.kind {
     match aspect {
-      :kind => false
+      :kind | :time | :order | :packing => false
       :contents => a.digest != b.digest
       :mode => a.mode != b.mode
       :target => a.target != b.target
@@ -305,5 +312,6 @@ pub fn describe(was: Built, now: Built, path: Str, aspect: Aspect) -> List<Text>
       "- {excerpt.quote_name(was.entries[path].target)}",
       "+ {excerpt.quote_name(now.entries[path].target)}",
     ]
+    :time | :order | :packing => panic("`compare` doesn't look inside archives")
   }
 }

@@ -90,7 +90,7 @@ pub fn render_replay(trial: Trial, selection: Selection, kept: [Text]) -> Text {
 fn show(subject: Subject, detail: [Text], selection: Selection) -> List<Text> {
   name = match subject {
     :ending => "the build itself"
-    :output(path, _) => excerpt.quote_name(selection.display(path))
+    :output(location, _) => excerpt.quote_name(selection.display(location.path))
   }
 
   lines = ["  {name}: {detail[0]}"] + detail[1..].map(line => "      {line}")

@@ -2,7 +2,8 @@ import io
 import system { FakeDisk, FileTime }
 import ./history { Difference }
 import ./hold { Extent }
-import ./models { changed, contents_of, investigated }
+import ./location { Location }
+import ./models { changed, contents_of, inside, investigated, kind_of }
 import ./outputs
 import ./scratch { Built }
 import ./tree { Entry, Stamp }
@@ -110,7 +111,7 @@ test "names and link targets that differ look different, and are safe to print" 
     text = system.decode_file_name(start + [u8(byte)])
     path = "app/{text}"
     detail = outputs.describe(built_with_link(path, ""), built_with_link(path, text), path, :target)
-    lines = show(:output(path, :target), detail, Selection.new("app", []))
+    lines = show(:output(Location { path }, :target), detail, Selection.new("app", []))
     expect not lines.join("").char_list().any(char => char.is_unsafe_to_print())
     names.add(lines[0])
     targets.add(Text(lines[2].trim_end()))
@@ -183,14 +184,12 @@ test "a name that changes with time is never blamed, and real causes still are" 
   seen = investigated(rounds: rounds, (changes, position) => {
     var subjects = List<Subject>()
     tick = (position + Int(phase) % period) / period
-    if tick > 0 {
-      subjects += [:output("app/at-0", :kind), :output("app/at-{tick}", :kind)]
-    }
+    if tick > 0 { subjects += [kind_of("app/at-0"), kind_of("app/at-{tick}")] }
 
     if changes.includes(cause) { subjects.push(contents_of("app/real")) }
 
     // A cause may decide whether a file is there at all.
-    if changes.includes(cause) and period == 1 { subjects.push(:output("app/extra", :kind)) }
+    if changes.includes(cause) and period == 1 { subjects.push(kind_of("app/extra")) }
     subjects
   })
 
@@ -290,4 +289,12 @@ test "a report is true to the builds, however they behave" (
 
   note = "Note: compared files that the first build wrote (1 of 4): log\n"
   expect if differed { not report.contains(note) } else { report.contains("\n{note}Result: ") }
+}
+
+test "a member whose name is new in each build is never blamed, even in one round" {
+  seen = investigated(rounds: 1, (_, position) => {
+    [inside("app/x>at-0", :kind), inside("app/x>at-{position}", :kind)]
+  })
+
+  expect not rendered(seen, 1).contains("Caused by")
 }

@@ -1,6 +1,6 @@
 import ./blame { Label, Verdict }
 import ./history { Subject }
-import ./models { changed, contents_of, investigated }
+import ./models { changed, contents_of, inside, investigated, kind_of }
 
 fn verdicts(seen: History, subject: Subject = contents_of("a")) -> List<(Label, Changes)> {
   blame.judge(seen.samples(subject), seen.in_effect(), 3).map(one => (one.label, one.changes))
@@ -88,7 +88,7 @@ test "a factor that breaks the build is blamed for that, and the others are stil
 }
 
 test "a baseline build that fails, or lacks the file, doesn't count as removing a difference" {
-  absence = each(Subject.ending, Subject.output("a", :kind))
+  absence = each(Subject.ending, kind_of("a"))
   seen = investigated((changes, position) => {
     if position > 1 and changes == baseline { [absence] } else { a_if(changes.umask) }
   })
@@ -100,4 +100,54 @@ test "a factor that never took hold is neither blamed nor combined" {
   seen = investigated(stuck: "o", (changes, _) => a_if(changes.order))
   expect verdicts(seen) == [(:unexplained, changed("o"))]
   expect seen.has_built(changed("tup")) and not seen.has_built(changed("otup"))
+}
+
+// Returns the verdicts on `subject`, which umask causes, if later baseline builds show `other`.
+fn beside(subject: Subject, other: Subject) -> List<(Label, Changes)> {
+  seen = investigated((changes, _) => if changes.umask { [subject] } else { [other] })
+  verdicts(seen, subject)
+}
+
+test "a build that lacks a member, or couldn't open an archive around it, removes nothing" {
+  subject = each(
+    inside("x>lib>a", :mode),
+    inside("x>lib>a", :time),
+    inside("x>lib>a", :kind),
+    inside("x>lib", :order),
+    inside("x>lib", :packing),
+  )
+  other = each(kind_of("x"), contents_of("x"), inside("x>lib", :kind), inside("x>lib", :contents))
+  expect beside(subject, other) == [(:unexplained, changed("u"))]
+  expect beside(inside("x>a", :time), inside("x>a", :kind)) == [(:unexplained, changed("u"))]
+}
+
+test "a build in which something inside differed doesn't remove a difference in the whole" {
+  whole = inside("x>lib", each(:packing, :contents))
+  other = each(inside("x>lib>a", :time), inside("x>lib>>b", :kind), inside("x>lib", :order))
+  expect beside(whole, other) == [(:unexplained, changed("u"))]
+  expect beside(contents_of("x"), inside("x", :packing)) == [(:unexplained, changed("u"))]
+}
+
+test "what varies on its own in an archive doesn't hide another cause there" {
+  subject = each(inside("x>lib>a", :mode), inside("x>lib", :order), inside("x>lib", :time))
+  other = each(
+    inside("x>lib>a", :contents),
+    inside("x>lib>b", :kind),
+    inside("x>lib", :packing),
+    inside("x>lib", :mode),
+    inside("x>library", :contents),
+    inside("x", :order),
+    inside("y>lib", :kind),
+  )
+  expect beside(subject, other) == [(:caused, changed("u"))]
+  expect beside(inside("x>lib", :packing), inside("x>lib", :time)) == [(:caused, changed("u"))]
+}
+
+test "packing that needs two causes is found, though a third hides it" {
+  seen = investigated((changes, _) => {
+    if changes.path { return [inside("x>a", :contents)] }
+    if changes.order and changes.umask { [inside("x", :packing)] } else { [] }
+  })
+
+  expect verdicts(seen, inside("x", :packing)) == [(:caused, changed("ou"))]
 }
