@@ -8,9 +8,13 @@ import ./excerpt
 import ./findings { Outcome, Standing }
 import ./history { History, Subject, Trial }
 import ./hold { Hold }
-import ./outputs { Selection, Tally }
+import ./location { Location }
+import ./outputs { Aspect, Selection, Tally }
 
 const max_written_names = 5
+
+// For each heading, compared file and aspect.
+const max_members = 5
 
 // What the report needs to know besides the builds' results.
 pub data Setup {
@@ -29,9 +33,9 @@ pub fn render(seen: History, setup: Setup) -> Text {
   var lines = List<Text>()
   for verdict in groups.keys().sorted_by(verdict => Int(verdict.label)) {
     lines.push(heading(verdict))
-    for subject in groups[verdict] {
-      lines += show(subject, seen.detail(subject, verdict.changes), setup.selection)
-    }
+    lines += show_all(groups[verdict], max_members, setup.selection, subject => {
+      seen.detail(subject, verdict.changes)
+    })
 
     lines += [reproduction(verdict, setup), ""]
   }
@@ -71,9 +75,8 @@ fn describe_tally(tally: Tally, selection: Selection) -> Text {
 pub fn render_replay(trial: Trial, selection: Selection, kept: [Text]) -> Text {
   found = if trial.differences.is_empty() { "No difference" } else { "Differences" }
   var lines: List<Text> = ["{found} with {titles(trial.changes)} changed"]
-  for difference in trial.differences {
-    lines += show(difference.subject, difference.detail, selection)
-  }
+  details = Map.of(trial.differences, one => (copy one.subject, copy one.detail))
+  lines += show_all(details.keys(), none, selection, subject => details[subject])
 
   for factor in Factor.all {
     if findings.fell_short(trial, factor) {
@@ -86,15 +89,70 @@ pub fn render_replay(trial: Trial, selection: Selection, kept: [Text]) -> Text {
   lines.join("\n") + "\n"
 }
 
+// Shows `subjects` in order, except that all that's inside one file comes together, with up to
+// `limit` members for each aspect.
+fn show_all(
+  subjects: [Subject],
+  limit: Size?,
+  selection: Selection,
+  detail: fn(Subject) -> List<Text>,
+) -> List<Text> {
+  var lines = List<Text>()
+  for whole, parts in subjects.group_by(subject => as_whole_file(subject)) {
+    :output(file, :contents) = whole else {
+      lines += show(whole, detail(whole), selection)
+      continue
+    }
+
+    for aspect in Aspect.all {
+      locations = locations_with(parts, aspect)
+      members = locations.count(location => not location.steps.is_empty())
+      is_limited = aspect is not :order | :packing
+      hidden = if limit is some(most) and is_limited { max(members - most, 0) } else { 0 }
+      for location in locations[..locations.size - hidden] {
+        subject = Subject.output(location, aspect)
+        lines += show(subject, detail(subject), selection)
+      }
+
+      if hidden > 0 {
+        more = hidden.with_noun("more member differs", "more members differ")
+        lines += show(:output(file, aspect), ["and {more} in {aspect.name}"], selection)
+      }
+    }
+  }
+
+  lines
+}
+
+// Whatever is inside a file is a part of its contents.
+fn as_whole_file(subject: Subject) -> Subject {
+  :output(location, aspect) = subject else return subject
+  is_inside = not location.steps.is_empty() or aspect is :order | :packing
+  if is_inside { :output(Location { path: location.path }, :contents) } else { subject }
+}
+
+fn locations_with(subjects: [Subject], aspect: Aspect) -> List<Location> {
+  var locations = List<Location>()
+  for subject in subjects {
+    if subject is :output(location, found) and found == aspect { locations.push(location) }
+  }
+
+  locations.sorted_by(location => location.sort_key())
+}
+
 // File names and link targets come from the build, and mustn't be able to control the terminal.
 fn show(subject: Subject, detail: [Text], selection: Selection) -> List<Text> {
   name = match subject {
     :ending => "the build itself"
-    :output(location, _) => excerpt.quote_name(selection.display(location.path))
+    :output(location, _) => describe_location(location, selection)
   }
 
   lines = ["  {name}: {detail[0]}"] + detail[1..].map(line => "      {line}")
   lines.map(line => printf.replace_control_chars(line))
+}
+
+fn describe_location(location: Location, selection: Selection) -> Text {
+  ([excerpt.quote_name(selection.display(location.path))] + location.step_names()).join(" > ")
 }
 
 pub fn titles(changes: Changes) -> Text {

@@ -2,7 +2,7 @@ import io
 import system { FakeDisk, FileTime }
 import ./history { Difference }
 import ./hold { Extent }
-import ./location { Location }
+import ./location { Step }
 import ./models { changed, contents_of, inside, investigated, kind_of }
 import ./outputs
 import ./scratch { Built }
@@ -141,6 +141,64 @@ test "a replay shows its differences, and says if a change didn't fully take hol
   expect text.contains("NOT TESTED: timestamps") == (extent != :everywhere)
   expect findings.replay_outcome(trial).exit_code
     == if differs { 1 } else if extent == :everywhere { 0 } else { 3 }
+}
+
+// Returns the lines that show `subjects`, without their indent.
+fn listed(subjects: [Subject], limit: Size? = max_members) -> List<Text> {
+  show_all(subjects, limit, Selection.new("app", []), _ => ["differs"]).map(line => Text(line[2..]))
+}
+
+test "a member is named step by step, and a gzip's only if no name follows" {
+  (names, shown) = each(
+    ("app/x.gz>", "x.gz > (unpacked)"),
+    ("app/x.gz>>", "x.gz > (unpacked) > (unpacked)"),
+    ("app/x.tar.gz>>usr/libx.a>a.o", "x.tar.gz > usr/libx.a > a.o"),
+    ("app/a b>c d.gz>", "'a b' > 'c d.gz' > (unpacked)"),
+    ("app/x>(unpacked)>a\n", `x > '(unpacked)' > $'a\n'`),
+  )
+  expect listed([inside(names, :contents)]) == ["{shown}: differs"]
+}
+
+test "members are in the order of their names' bytes, step by step" {
+  paths: List<List<Step>> = [
+    [:named("Z".bytes, 1)],
+    [:named("a".bytes, 1)],
+    [:named("a".bytes, 1), :named("z".bytes, 1)],
+    [:named("a".bytes, 2)],
+    [:named("a".bytes, 10)],
+    [:named("a !".bytes, 1)],
+    [:named([0x80], 1)],
+    [:named("é".bytes, 1)],
+  ]
+  subjects = paths.reversed().map(steps => Subject.output(Location { path: "app/x", steps }, :mode))
+  expect listed(subjects, none).map(line => Text(line.trim_prefix("x > ").trim_suffix(": differs")))
+    == ["Z", "a", "a > z", "a (2)", "a (10)", "'a !'", `$'\x80'`, "'é'"]
+}
+
+// Returns a difference in each of the members from `count` down to 1.
+fn numbered(file: Str, count: Int, aspect: Aspect) -> List<Subject> {
+  List.filled_by(count, at => inside("app/{file}>{count - at}", aspect))
+}
+
+test "five members are shown for each file and aspect, and the rest are counted" {
+  aspect = each(Aspect.kind, Aspect.contents, Aspect.mode, Aspect.target, Aspect.time)
+  lines = listed(numbered("x", 7, aspect) + numbered("y", 6, aspect) + numbered("z", 5, aspect))
+  expect lines[..6] == [
+    "x > 1: differs",
+    "x > 2: differs",
+    "x > 3: differs",
+    "x > 4: differs",
+    "x > 5: differs",
+    "x: and 2 more members differ in {aspect.name}",
+  ]
+  expect lines[11] == "y: and 1 more member differs in {aspect.name}" and lines.size == 17
+}
+
+test "the limit is for each aspect, and leaves out nothing else" {
+  expect listed(numbered("x", 5, :mode) + numbered("x", 5, :time)).size == 10
+  expect listed(numbered("x", 7, each(Aspect.order, Aspect.packing))).size == 7
+  expect listed(numbered("x", 5, :contents) + [contents_of("app/x"), kind_of("app/x")]).size == 7
+  expect listed(numbered("x", 7, :mode), none).size == 7
 }
 
 // The rest checks whole runs, by reading each report beside a plain log of the builds.
