@@ -282,7 +282,7 @@ fn Root.detour(self, was: Tree, now: Tree, holder: Str) -> (Text, Aspect)? {
   (route.links.first() else panic("only a link can make a path lead elsewhere"), :kind)
 }
 
-table describe_kind(kind: FileKind?) -> Str {
+pub table kind_name(kind: FileKind?) -> Str {
   none                => "missing"
   some(:file)         => "a file"
   some(:folder)       => "a folder"
@@ -298,20 +298,23 @@ table describe_kind(kind: FileKind?) -> Str {
 pub fn describe(was: Built, now: Built, path: Str, aspect: Aspect) -> List<Text> {
   match aspect {
     :contents => excerpt.describe(Span.of(was.folder.open(path)), Span.of(now.folder.open(path)))
-    :kind => [
-      "was {describe_kind(was.entries.get(path)?.kind)}, is {describe_kind(now.entries.get(path)?.kind)}",
-    ]
-    :mode => [
-      "mode was {was.entries[path].mode.to_radix(8, 4)}, is {now.entries[path].mode.to_radix(8, 4)}",
-    ]
+    :kind =>
+      describe_kinds(kind_name(was.entries.get(path)?.kind), kind_name(now.entries.get(path)?.kind))
+    :mode => describe_modes(was.entries[path].mode, now.entries[path].mode)
     :target if was.entries[path].target == now.entries[path].target => [
       "link target reads the same, but leads elsewhere",
     ]
-    :target => [
-      "link target differs",
-      "- {excerpt.quote_name(was.entries[path].target)}",
-      "+ {excerpt.quote_name(now.entries[path].target)}",
-    ]
+    :target => describe_targets(was.entries[path].target, now.entries[path].target)
     :time | :order | :packing => panic("`compare` doesn't look inside archives")
   }
+}
+
+pub fn describe_kinds(was: Str, now: Str) -> List<Text> { ["was {was}, is {now}"] }
+
+pub fn describe_modes(was: Int, now: Int) -> List<Text> {
+  ["mode was {was.to_radix(8, 4)}, is {now.to_radix(8, 4)}"]
+}
+
+pub fn describe_targets(was: Str, now: Str) -> List<Text> {
+  ["link target differs", "- {excerpt.quote_name(was)}", "+ {excerpt.quote_name(now)}"]
 }
