@@ -2,15 +2,18 @@
 import printf
 import tasks
 import ./conditions { Changes, Factor, baseline }
-import ./history { Difference, Trial }
+import ./history { Difference, Subject, Trial }
 import ./hold { Observed }
 import ./location { Location }
-import ./outputs { Outputs, Selection, Tally }
+import ./members
+import ./outputs { Aspect, Outputs, Selection, Tally }
 import ./problem { Problem }
 import ./runner { Interrupted, Job, Run }
 import ./scratch { Built, Scratch }
 import ./source { Source, is_copied }
+import ./span { Span }
 import ./tree { Tree }
+import ./unpack
 import ./watch { Watch }
 
 const usual_umask = 0o022
@@ -151,9 +154,12 @@ fn Lab.differences(self, first: Reference, changes: Changes, run: Run) -> List<D
       result.size == 1 and result[0].subject == :ending
     } else {
       any Outputs.compare returned found {
-        result.size == found.size and every at, one in found {
-          result[at].subject == :output(Location { path: one.0 }, one.1)
-        }
+        (every one in found {
+          any kept in result { stands_for(kept.subject, one.0, one.1) }
+        })
+          and every kept in result {
+            any one in found { stands_for(kept.subject, one.0, one.1) }
+          }
       }
     }
   }
@@ -165,11 +171,45 @@ fn Lab.differences(self, first: Reference, changes: Changes, run: Run) -> List<D
   var built = @scratch.list_built(changes)
   built.read_digests(path => first.compared.has(path))
   found = first.compared.compare(first.built.entries, built.entries, @scratch.holder_path(changes))
-  found.map(((path, aspect)) => {
-    Difference {
-      subject: :output(Location { path }, aspect),
-      detail: outputs.describe(first.built, built, path, aspect),
-    }
+  var differences = List<Difference>()
+  for (path, aspect) in found { differences += @explain(first.built, built, path, aspect) }
+  differences
+}
+
+// Whether `subject` is that difference, or is inside a file that differs in its contents.
+spec fn stands_for(subject: Subject, path: Text, aspect: Aspect) -> Bool {
+  subject == :output(Location { path }, aspect)
+    or (aspect == :contents and subject.is_inside(Location { path }))
+}
+
+// Returns what's recorded for one difference that comparing the files found.
+fn Lab.explain(self, was: Built, now: Built, path: Text, aspect: Aspect) -> List<Difference> {
+  claim if succeeds {
+    not result.is_empty() and every one in result { stands_for(one.subject, path, aspect) }
+  }
+
+  inside = if aspect == :contents { @look_inside(was, now, path) } else { [] }
+  if not inside.is_empty() { return inside }
+
+  detail = outputs.describe(was, now, path, aspect)
+  [Difference { subject: :output(Location { path }, aspect), detail }]
+}
+
+// Returns nothing if the files are to be compared as plain ones.
+fn Lab.look_inside(self, was: Built, now: Built, path: Text) -> List<Difference> {
+  old_file = was.folder.open(path)
+  new_file = now.folder.open(path)
+  format = unpack.format_of(Span.of(old_file))
+  if format is none or format != unpack.format_of(Span.of(new_file)) { return [] }
+
+  // A later build may have written to the first one's output, through a hard link.
+  a = unpack.open(Span.of(old_file))
+  if a.archive is none or a.digest != was.entries[path].digest { return [] }
+
+  b = unpack.open(Span.of(new_file))
+  members.compare(a, b).map(found => Difference {
+    subject: :output(Location { path, steps: found.steps }, found.aspect),
+    detail: members.describe(a, b, found.steps, found.aspect),
   })
 }
 

@@ -23,6 +23,14 @@ expect_findings() {
   [ "$found" = "$(printf '%s\n' "$@")" ] || die "unexpected findings: $found"
 }
 
+# Checks every heading of a report or a replay and the first line of each difference, less any sizes.
+expect_lines() {
+  found=$(awk '/^(Summary|Both builds)/ { exit }
+    /^  To reproduce/, /^$/ { next }
+    !/^   / { sub(/, and the size goes .*/, ""); print }' out)
+  [ "$found" = "$(printf '%s\n' "$@")" ] || die "unexpected lines: $found"
+}
+
 # Prints the command that the report gives to reproduce its one finding.
 reproduction() { sed -n '/^  To reproduce: /,/^$/p' out | sed 's/^  To reproduce: //'; }
 

@@ -1,0 +1,39 @@
+// What the readers of the archive formats have in common. They only say where each member's data
+// is, and src/unpack.stet does the rest.
+import ./header { Header }
+import ./span { Span }
+
+// The archive is damaged, encrypted or packed by an unknown method.
+pub data Unreadable {}
+
+// The most that a reader holds in memory of one table of names or one long header.
+pub const max_header_bytes = 16 << 20
+
+pub data Packed { name: List<u8>, header: Header, data: Span }
+
+pub fn part(archive: Span, at: Int, size: Int) -> Span {
+  claim if succeeds {
+    result.size == size and at >= 0 and at + size <= archive.size
+  }
+
+  archive.part(at, size) else fail Unreadable {}
+}
+
+pub fn bytes_at(archive: Span, at: Int, size: Int) -> List<u8> {
+  claim if succeeds {
+    result.size == size and at >= 0 and at + size <= archive.size
+  }
+
+  if size > max_header_bytes { fail Unreadable {} }
+  bytes = part(archive, at, size)
+  bytes.read_up_to(0, bytes.size)
+}
+
+pub fn number(digits: [u8], radix: Int = 10) -> Int {
+  require radix is 8 | 10
+  claim if succeeds { result >= 0 }
+
+  digits.parse_digits(radix) else fail Unreadable {}
+}
+
+pub fn before_nul(bytes: [u8]) -> [u8] { bytes[..bytes.find_or_end(0)] }
