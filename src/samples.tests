@@ -52,3 +52,35 @@ fn lines_for(contents: Contents, steps: List<Step>) -> List<Text> {
   for step, member in archive.members { lines += lines_for(member.contents, steps + [step]) }
   lines
 }
+
+// `fields` are written over the usual ones, each at its offset.
+pub fn tar_member(
+  name: [u8],
+  data: [u8] = [],
+  flag: u8 = '0',
+  fields: [(Int, List<u8>)] = [],
+) -> List<u8> {
+  usual: List<(Int, List<u8>)> = [
+    (0, name),
+    (100, "0000644".bytes),
+    (124, data.size.to_radix(8, 11).bytes),
+    (136, "00000000000".bytes),
+    (148, " ".repeat(8).bytes),
+    (156, [flag]),
+    (257, "ustar\000".bytes),
+  ]
+
+  var block = List.filled(512, u8(0))
+  for (at, bytes) in usual + fields { block[at..at + bytes.size].copy_from(bytes) }
+  sum = block.sum(byte => Int(byte))
+  block[148..155].copy_from("{sum.to_radix(8, 6)}\0")
+  block + data + List.filled(data.size.round_up(512) - data.size, u8(0))
+}
+
+// Each record is like "path=a".
+pub fn pax_header(records: [Text], flag: u8 = 'x') -> List<u8> {
+  lines = records.map(record => "{(record.size + 6).zero_pad(4)} {record}\n")
+  tar_member("pax", lines.join(""), flag)
+}
+
+pub fn tar_of(members: [List<u8>]) -> List<u8> { members.join([]) + List.filled(1024, u8(0)) }

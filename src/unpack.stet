@@ -5,6 +5,7 @@ import ./location { Step }
 import ./members { Archive, Contents, Format, Member }
 import ./packed { Packed, Unreadable }
 import ./span { Span }
+import ./tar
 
 // An archive that's inside this many others isn't opened.
 const max_depth = 8
@@ -24,8 +25,24 @@ fn spend(edit left: Size, amount: Int) { left = Size.of(left - amount) else fail
 
 // Tells the kind of an archive from how it starts.
 pub fn format_of(bytes: Span) -> Format? {
-  start = bytes.read_up_to(0, 512)
+  start = bytes.read_up_to(0, tar.block_bytes)
+
+  // A tar starts with a name, which could look like one of the others.
+  if tar.is_start(start) { return :tar }
   if start.starts_with(ar.magic) { :ar } else { none }
+}
+
+type Reader = tar(tar.Reader) | ar(ar.Reader)
+
+fn Reader.new(format: Format, archive: Span) -> Reader {
+  if format == :tar { :tar(tar.Reader.new(archive)) } else { :ar(ar.Reader.new(archive)) }
+}
+
+fn Reader.next(edit self) -> Packed? {
+  match edit self {
+    :tar(reader) => reader.next()
+    :ar(reader) => reader.next()
+  }
 }
 
 pub fn open(file: Span, allowance: Allowance = Allowance {}) -> Contents {
@@ -55,7 +72,7 @@ fn plain_contents(bytes: Span) -> Contents {
 
 fn read_archive(bytes: Span, format: Format, nesting: Nesting, edit left: Allowance) -> Archive {
   var members = Map<Step, Member>(), uses = Map<List<u8>, Int>()
-  var reader = ar.Reader.new(bytes)
+  var reader = Reader.new(format, bytes)
   while reader.next() is some(found) {
     name = without_final_slashes(found.name)
     uses.increment(name)

@@ -14,8 +14,12 @@ expect_findings 'Caused by file creation order: list' 'Caused by timestamps: tim
 
 # One archive with two causes, and the usual fixes for them.
 investigate 1 'umask 022; tar cf ../app.tar src'
-expect_findings 'Caused by file creation order: ../app.tar' 'Caused by timestamps: ../app.tar'
+expect_findings 'Caused by file creation order: ../app.tar' \
+  'Caused by timestamps: ../app.tar > src ../app.tar > src/a ../app.tar > src/b ../app.tar > src/c'
 investigate 0 'umask 022; tar --sort=name --mtime=@0 -cf ../app.tar src'
+
+investigate 1 'umask 022; n=$(ls -U src); tar --mtime=@0 -C src -cf x.tar $n' --only x.tar
+expect_lines 'Caused by file creation order' '  x.tar: members are in another order'
 
 # This differs in the third build alone, which is the first with another creation order.
 investigate 1 "umask 022; echo >> '$PWD/count'; wc -l < '$PWD/count' | grep -cx 3 > fluke; true"
