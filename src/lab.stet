@@ -1,7 +1,9 @@
 // Runs real builds, each in a fresh copy, and compares them with the first.
+import io
 import printf
 import tasks
 import ./conditions { Changes, Factor, baseline }
+import ./excerpt
 import ./history { Difference, Subject, Trial }
 import ./hold { Observed }
 import ./location { Location }
@@ -9,7 +11,7 @@ import ./members
 import ./outputs { Aspect, Outputs, Selection, Tally }
 import ./problem { Problem }
 import ./runner { Interrupted, Job, Run }
-import ./scratch { Built, Scratch }
+import ./scratch { Built, NoRoom, Scratch }
 import ./source { Source, is_copied }
 import ./span { Span }
 import ./tree { Tree }
@@ -188,8 +190,15 @@ fn Lab.explain(self, was: Built, now: Built, path: Text, aspect: Aspect) -> List
     not result.is_empty() and every one in result { stands_for(one.subject, path, aspect) }
   }
 
-  inside = if aspect == :contents { @look_inside(was, now, path) } else { [] }
-  if not inside.is_empty() { return inside }
+  if aspect == :contents {
+    inside = @look_inside(was, now, path) catch NoRoom(_) {
+      name = excerpt.quote_name(@plan.selection.display(path))
+      io.print_error("whydiffer: no room to unpack {name}, so it's compared as a plain file")
+      []
+    }
+
+    if not inside.is_empty() { return inside }
+  }
 
   detail = outputs.describe(was, now, path, aspect)
   [Difference { subject: :output(Location { path }, aspect), detail }]
@@ -202,11 +211,13 @@ fn Lab.look_inside(self, was: Built, now: Built, path: Text) -> List<Difference>
   format = unpack.format_of(Span.of(old_file))
   if format is none or format != unpack.format_of(Span.of(new_file)) { return [] }
 
+  spool = @scratch.new_spool()
+
   // A later build may have written to the first one's output, through a hard link.
-  a = unpack.open(Span.of(old_file))
+  a = unpack.open(Span.of(old_file), spool)
   if a.archive is none or a.digest != was.entries[path].digest { return [] }
 
-  b = unpack.open(Span.of(new_file))
+  b = unpack.open(Span.of(new_file), spool)
   members.compare(a, b).map(found => Difference {
     subject: :output(Location { path, steps: found.steps }, found.aspect),
     detail: members.describe(a, b, found.steps, found.aspect),

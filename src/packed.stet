@@ -9,7 +9,10 @@ pub data Unreadable {}
 // The most that a reader holds in memory of one table of names or one long header.
 pub const max_header_bytes = 16 << 20
 
-pub data Packed { name: List<u8>, header: Header, data: Span }
+// How a member's data is turned into its contents.
+pub type Method = stored | gzipped
+
+pub data Packed { name: List<u8>, header: Header, data: Span, method: Method = :stored }
 
 pub fn part(archive: Span, at: Int, size: Int) -> Span {
   claim if succeeds {

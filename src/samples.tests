@@ -1,8 +1,10 @@
 // Writes small archives, and says what opening one finds.
+import gzip
 import io
 import system
 import ./location { Location, Step }
 import ./members { Contents }
+import ./scratch { Spool }
 import ./span { Span }
 import ./unpack { Allowance }
 
@@ -13,6 +15,12 @@ pub fn ar_member(label: Str, data: [u8], time: Str = "0", mode: Str = "644") -> 
 }
 
 pub fn ar_of(members: [List<u8>]) -> List<u8> { concat(["!<arch>\n", members.join([])]) }
+
+pub fn compressed(data: [u8], format: gzip.Format = :gzip) -> List<u8> {
+  var bytes = List<u8>()
+  gzip.Compressor.new(format).compress_to(piece => bytes.extend(piece), add => add(data))
+  bytes
+}
 
 // Returns a line for each member, with those of a nested archive in place of its own.
 pub fn opened(archive: [u8], allowance: Allowance = Allowance {}) -> List<Text>? {
@@ -39,7 +47,8 @@ fn with_contents<T: Owned>(
 ) -> T {
   io.save("archive", archive)
   file = io.open("archive")
-  use(unpack.open(Span.of(file), allowance))
+  spool = Spool.new(io.Folder.open_or_create("scratch"))
+  use(unpack.open(Span.of(file), spool, allowance))
 }
 
 fn lines_for(contents: Contents, steps: List<Step>) -> List<Text> {

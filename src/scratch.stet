@@ -13,6 +13,7 @@ import unix { FileControl }
 import ./conditions { Changes }
 import ./problem { Problem }
 import ./source { Source, is_copied }
+import ./span { Span }
 import ./tree { Tree }
 
 pub const path_padding = 65
@@ -186,6 +187,41 @@ fn list_unlocking(folder: io.Folder) -> Tree {
 // Moves the last build out of the next one's way. Folders that are open there stay valid.
 pub fn Scratch.keep_as(self, changes: Changes, name: Str) {
   @root.rename(holder(changes), name, durable: false)
+}
+
+// Holds what's unpacked from archives, end to end. Its file has no name, so an archive has no say
+// in where anything is written, and it's gone once it's dropped.
+pub type Spool { file: io.File }
+
+pub data NoRoom {}
+
+pub fn Scratch.new_spool(self) -> Spool { Spool.new(@root) }
+
+pub fn Spool.new(folder: io.Folder) -> Spool {
+  name = "unpacked-{codec.hex(Random.bytes(6))}"
+  file = needing_room(() => folder.create_new(name, replacing: none, mode: 0o600))
+  folder.remove(name, durable: false)
+  Spool { file }
+}
+
+pub fn Spool.size(self) -> Size { @file.size() }
+
+pub fn Spool.add(self, bytes: [u8]) {
+  if bytes.all(byte => byte == 0) { return @add_zeros(bytes.size) }
+  needing_room(() => @file.add(bytes))
+}
+
+// These take up no room.
+pub fn Spool.add_zeros(self, count: Size) { needing_room(() => @file.resize(@size() + count)) }
+
+// Returns all that has been added since the spool had the size `start`.
+pub fn Spool.since(self, start: Size) -> Span {
+  whole = Span.of(@file)
+  whole.part(start, whole.size - start) else fail @file.error(:changed)
+}
+
+fn needing_room<T: Owned>(write: fn() -> T fails io.Error) -> T {
+  write() catch io.Error { reason: :full | :too_large, .. } { fail NoRoom {} }
 }
 
 fn Scratch.remove_tree(self, path: Str) {

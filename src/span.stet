@@ -28,6 +28,15 @@ pub fn Span.read_up_to(self, at: Size, size: Size) -> List<u8> {
   @file.read_exact(@start + at, min(size, @size - at)) else fail @file.error(:changed)
 }
 
+// Returns the piece at `at` and moves past it, or returns none at the end.
+pub fn Span.next_at(self, edit at: Size) -> List<u8>? {
+  if at >= @size { return none }
+  piece = @read_up_to(at, piece_bytes)
+  at += piece.size
+  piece
+}
+
 pub fn Span.read_with<E>(self, add: fn([u8]) fails E | io.Error) {
-  for at in 0..@size by piece_bytes { add(@read_up_to(at, piece_bytes)) }
+  var at: Size = 0
+  while @next_at(edit at) is some(piece) { add(piece) }
 }

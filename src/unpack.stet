@@ -1,9 +1,13 @@
 // Opens an archive, and those that are inside it, within limits that no archive can get past.
+import gzip
 import sha256 { Sha256 }
+import system { FileTime }
 import ./ar
+import ./header { Header }
 import ./location { Step }
 import ./members { Archive, Contents, Format, Member }
-import ./packed { Packed, Unreadable }
+import ./packed { Method, Packed, Unreadable }
+import ./scratch { Spool }
 import ./span { Span }
 import ./tar
 
@@ -29,36 +33,34 @@ pub fn format_of(bytes: Span) -> Format? {
 
   // A tar starts with a name, which could look like one of the others.
   if tar.is_start(start) { return :tar }
+  if start.starts_with([0x1f, 0x8b]) { return :gzip }
   if start.starts_with(ar.magic) { :ar } else { none }
 }
 
-type Reader = tar(tar.Reader) | ar(ar.Reader)
-
-fn Reader.new(format: Format, archive: Span) -> Reader {
-  if format == :tar { :tar(tar.Reader.new(archive)) } else { :ar(ar.Reader.new(archive)) }
-}
-
-fn Reader.next(edit self) -> Packed? {
-  match edit self {
-    :tar(reader) => reader.next()
-    :ar(reader) => reader.next()
-  }
-}
-
-pub fn open(file: Span, allowance: Allowance = Allowance {}) -> Contents {
+// What has to be decompressed goes in `spool`.
+pub fn open(file: Span, spool: Spool, allowance: Allowance = Allowance {}) -> Contents {
   var left = copy allowance
-  read_contents(file, Nesting {}, edit left) catch TooLarge(_) { plain_contents(file) }
+  read_contents(file, spool, Nesting {}, edit left) catch TooLarge(_) { plain_contents(file) }
 }
 
 // How many archives something is inside, and the size of the names that lead to it.
 data Nesting { depth: Int = 0, name_bytes: Int = 0 }
 
-fn read_contents(bytes: Span, nesting: Nesting, edit left: Allowance) -> Contents {
+fn read_contents(bytes: Span, spool: Spool, nesting: Nesting, edit left: Allowance) -> Contents {
+  from bytes, spool
+
   var contents = plain_contents(bytes)
   if nesting.depth < max_depth and format_of(bytes) is some(format) {
-    contents.archive = some(read_archive(bytes, format, nesting, edit left)) catch Unreadable(_) {
-      none
+    members = read_members(
+      Reader.new(format, bytes),
+      spool,
+      nesting,
+      edit left,
+    ) catch Unreadable(_) {
+      return contents
     }
+
+    contents.archive = Archive { format, members }
   }
 
   contents
@@ -70,26 +72,83 @@ fn plain_contents(bytes: Span) -> Contents {
   Contents { bytes, digest: hash.digest() }
 }
 
-fn read_archive(bytes: Span, format: Format, nesting: Nesting, edit left: Allowance) -> Archive {
+type Reader = gzip(Span?) | tar(tar.Reader) | ar(ar.Reader)
+
+fn Reader.new(format: Format, archive: Span) -> Reader {
+  match format {
+    :gzip => :gzip(archive)
+    :tar => :tar(tar.Reader.new(archive))
+    else => :ar(ar.Reader.new(archive))
+  }
+}
+
+fn Reader.next(edit self) -> Packed? {
+  match edit self {
+    :gzip(unread) => gzip_member(try unread.take())
+    :tar(reader) => reader.next()
+    :ar(reader) => reader.next()
+  }
+}
+
+// Several gzips end to end are one member, with the time of the first.
+fn gzip_member(archive: Span) -> Packed {
+  seconds = packed.bytes_at(archive, 4, 4).load_le32(0)
+  header = Header { time: :utc(FileTime.from_seconds(seconds)) }
+  Packed { name: [], header, data: archive, method: :gzipped }
+}
+
+fn read_members(
+  take reader: Reader,
+  spool: Spool,
+  nesting: Nesting,
+  edit left: Allowance,
+) -> Map<Step, Member> {
+  from reader, spool
+
   var members = Map<Step, Member>(), uses = Map<List<u8>, Int>()
-  var reader = Reader.new(format, bytes)
   while reader.next() is some(found) {
     name = without_final_slashes(found.name)
     uses.increment(name)
+    step: Step = if reader is :gzip(_) { :unpacked } else { :named(name, uses[name]) }
 
     inner = Nesting { depth: nesting.depth + 1, name_bytes: nesting.name_bytes + found.name.size }
     spend(edit left.members, 1)
     spend(edit left.name_bytes, inner.name_bytes + found.header.target.size)
 
-    // Further in, these bytes are a part of a member that has been counted.
-    if nesting.depth == 0 { spend(edit left.bytes, found.data.size) }
-    contents = read_contents(found.data, inner, edit left)
-    members[:named(name, uses[name])] = Member { header: found.header, contents }
+    // Further in, stored bytes are a part of a member that has been counted.
+    if nesting.depth == 0 and found.method == :stored { spend(edit left.bytes, found.data.size) }
+    bytes = unpacked(found.data, found.method, spool, edit left.bytes)
+    members[step] = Member {
+      header: found.header,
+      contents: read_contents(bytes, spool, inner, edit left),
+    }
   }
 
-  Archive { format, members }
+  members
 }
 
 fn without_final_slashes(name: [u8]) -> [u8] {
   name[..(name.find_last_where(byte => byte != '/') else -1) + 1]
+}
+
+fn unpacked(data: Span, method: Method, spool: Spool, edit bytes_left: Size) -> Span {
+  from data, spool
+
+  match method {
+    :stored => data
+    :gzipped => decompressed(data, :gzip, spool, edit bytes_left)
+  }
+}
+
+fn decompressed(data: Span, format: gzip.Format, spool: Spool, edit bytes_left: Size) -> Span {
+  from spool
+
+  start = spool.size()
+  var decompressor = gzip.Decompressor.new(format, Size.largest()), at: Size = 0
+  loop {
+    next = decompressor.next(() => data.next_at(edit at)) catch gzip.Error(_) { fail Unreadable {} }
+    piece = next else return spool.since(start)
+    spend(edit bytes_left, piece.size)
+    spool.add(piece)
+  }
 }

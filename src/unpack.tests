@@ -1,5 +1,7 @@
+import io
 import system { FakeDisk }
-import ./samples { ar_member, ar_of, opened }
+import ./samples { ar_member, ar_of, compressed, headers, opened, tar_member, tar_of }
+import ./scratch { NoRoom }
 
 with Fs, Disk, FileInfo, FileControl = FakeDisk.new()
 
@@ -34,4 +36,39 @@ test "what's nested counts toward the limits of the outermost archive" {
     Allowance { ..enough, name_bytes: enough.name_bytes - 1 },
   )
   expect opened(archive, less) is none
+}
+
+test "a gzip has one member, with all of its data and its first time" {
+  var first = compressed("one\0")
+  first.store_le32(4, 1_577_836_800)
+  archive = first + compressed("\0\0") + compressed("two") + [0, 0]
+  expect opened(archive) == ["(unpacked)=one\0\0\0two"]
+  expect headers(archive) == ["file 0000 2020-01-01 00:00:00"]
+  expect opened(compressed("\0\0")) == ["(unpacked)=\0\0"]
+}
+
+test "a damaged gzip isn't opened" {
+  whole = compressed("data")
+  var wrong_sum = copy whole
+  wrong_sum[whole.size - 8] ^= 1
+  expect opened(each(wrong_sum, whole + "junk".bytes)) is none
+  for size in 0..whole.size { expect opened(whole[..size]) is none }
+}
+
+test "a tar in a gzip counts once toward the limit, and a gzip in that counts again" {
+  tar = tar_of([tar_member("a.gz", compressed("data"))])
+  expect opened(compressed(tar), Allowance { bytes: tar.size + 4 }) == ["a.gz > (unpacked)=data"]
+  expect opened(compressed(tar), Allowance { bytes: tar.size + 3 }) is none
+}
+
+test "what was unpacked from a damaged archive counts too" {
+  damaged = compressed("x".repeat(1000)) + "junk".bytes
+  expect opened(holding("a", damaged), Allowance { bytes: 1000 }) is none
+}
+
+test "a full disk is told apart from damage, and nothing is left on it" {
+  archive = compressed("x".repeat(100_000))
+  Fs.free_bytes = 50_000
+  expect opened(archive) fails NoRoom {}
+  expect io.list_names("scratch") == []
 }

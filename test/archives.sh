@@ -7,7 +7,36 @@ mkdir app
 echo a > app/a
 echo b > app/b
 chmod 644 app/a app/b
+touch -d '2020-01-01 UTC' app/a app/b app
 T='tar --sort=name --mtime=@0 --owner=0 --group=0 --numeric-owner'
+
+investigate 1 "mkdir s; pwd > s/where; date +%N > s/when; cp a s; umask 022
+  $T -cf - s | gzip -n > x.tar.gz" --only x.tar.gz
+expect_lines 'Varies on its own, under identical conditions' \
+  '  x.tar.gz > s/when: contents differ from line 1' \
+  'Caused by umask' '  x.tar.gz > s: mode was 0755, is 0770' \
+  '  x.tar.gz > s/a: mode was 0644, is 0640' '  x.tar.gz > s/when: mode was 0644, is 0660' \
+  '  x.tar.gz > s/where: mode was 0644, is 0660' \
+  'Caused by path length' '  x.tar.gz > s/where: contents differ from line 1'
+
+investigate 1 'umask 022; gzip -k a' --only a.gz
+expect_lines 'Caused by timestamps' \
+  '  a.gz > (unpacked): time was 2020-01-01 00:00:00, is 2021-02-01 01:01:01'
+
+investigate 1 '[ $(umask) = 0022 ] && n=9 || n=1; umask 022; cat a | gzip -n -$n > a.gz' --only a.gz
+expect_lines 'Caused by umask' '  a.gz: packed differently'
+has out '      + 00000000  1f 8b 08 00 00 00 00 00 04 03'
+
+investigate 1 'umask 022; pwd | gzip -n | head -c -4 > x.gz' --only x.gz
+expect_findings 'Caused by path length: x.gz'
+has out '  x.gz: contents differ from offset'
+
+investigate $no_difference "umask 022; mkdir s; touch s/1 s/2 s/3; $T -cf - s | gzip -n > x.tar.gz" \
+  --only x.tar.gz
+has out 'Note: compared files that the first build wrote (1 of 1): x.tar.gz'
+
+investigate $no_difference 'umask 022; cat a | gzip -n | head -c -4 > cut.gz; echo plain > plain.zip'
+has out 'Note: compared files that the first build wrote (2 of 4): cut.gz, plain.zip'
 
 investigate 1 "touch 1 2 3 4 5 6 7; umask 022; $T -cf x.tar 7 6 5 4 3 2 1" --only x.tar
 set --
