@@ -10,7 +10,14 @@ pub data Unreadable {}
 pub const max_header_bytes = 16 << 20
 
 // How a member's data is turned into its contents.
-pub type Method = stored | gzipped
+pub type Method = stored | gzipped | zipped(Zipped)
+
+pub fn Method.is_stored(self) -> Bool {
+  self is :stored | :zipped(Zipped { is_deflated: false, .. })
+}
+
+// The size and the checksum are those of the contents. A link's contents are its target.
+pub data Zipped { is_deflated: Bool, size: Int, checksum: u32 }
 
 pub data Packed { name: List<u8>, header: Header, data: Span, method: Method = :stored }
 

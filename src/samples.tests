@@ -1,4 +1,5 @@
 // Writes small archives, and says what opening one finds.
+import crc
 import gzip
 import io
 import system
@@ -93,3 +94,61 @@ pub fn pax_header(records: [Text], flag: u8 = 'x') -> List<u8> {
 }
 
 pub fn tar_of(members: [List<u8>]) -> List<u8> { members.join([]) + List.filled(1024, u8(0)) }
+
+// With no `mode`, it's made as on MS-DOS.
+pub data ZipMember { name: Text, data: List<u8> = [], is_deflated: Bool = false, mode: u16? = none }
+
+// Each is a value and its size in bytes.
+fn numbers(fields: [(Int, Int)]) -> List<u8> {
+  fields.flat_map(((value, size)) => copy u64(value).le_bytes()[..size])
+}
+
+// All of its members are dated 2020-01-01.
+pub fn zip_of(members: [ZipMember], is_zip64: Bool = false, comment: [u8] = []) -> List<u8> {
+  var body = List<u8>(), directory = List<u8>()
+  for member in members {
+    data = if member.is_deflated { compressed(member.data, :raw) } else { copy member.data }
+    real = [member.data.size, data.size, body.size]
+    [size, packed_size, at] = if is_zip64 { [0xffff_ffff; 3] } else { real }
+    extras = if is_zip64 { numbers([(9, 4), (1, 2), (24, 2)] + real.map(n => (n, 8))) } else { [] }
+    method = if member.is_deflated { 8 } else { 0 }
+    common = numbers([(20, 2), (0, 2), (method, 2), (0, 2), (0x5021, 2)]) + numbers([
+      (Int(crc.crc32(0, member.data)), 4),
+      (packed_size, 4),
+      (size, 4),
+      (member.name.size, 2),
+    ])
+    maker = numbers([(20, 1), (if member.mode is none { 0 } else { 3 }, 1)])
+    rest = numbers([(extras.size, 2), (0, 8), (Int(member.mode else 0x7777), 2), (at, 4)])
+    directory += concat(["PK\u{1}\u{2}", maker, common, rest, member.name, extras])
+    body += concat(["PK\u{3}\u{4}", common, "\0\0", member.name, data])
+  }
+
+  count = members.size
+  var end = List<u8>()
+  var place = numbers([(count, 2), (count, 2), (directory.size, 4), (body.size, 4)])
+  if is_zip64 {
+    sizes = numbers([
+      (44, 8),
+      (45, 4),
+      (0, 8),
+      (count, 8),
+      (count, 8),
+      (directory.size, 8),
+      (body.size, 8),
+    ])
+    locator = numbers([(0, 4), (body.size + directory.size, 8), (1, 4)])
+    end = concat(["PK\u{6}\u{6}", sizes, "PK\u{6}\u{7}", locator])
+    place.fill(0xff)
+  }
+
+  concat([
+    body,
+    directory,
+    end,
+    "PK\u{5}\u{6}\0\0\0\0",
+    place,
+    numbers([(comment.size, 2)]),
+    comment,
+  ])
+}

@@ -1,4 +1,5 @@
 // Opens an archive, and those that are inside it, within limits that no archive can get past.
+import crc
 import gzip
 import sha256 { Sha256 }
 import system { FileTime }
@@ -6,10 +7,11 @@ import ./ar
 import ./header { Header }
 import ./location { Step }
 import ./members { Archive, Contents, Format, Member }
-import ./packed { Method, Packed, Unreadable }
+import ./packed { Method, Packed, Unreadable, Zipped }
 import ./scratch { Spool }
 import ./span { Span }
 import ./tar
+import ./zip
 
 // An archive that's inside this many others isn't opened.
 const max_depth = 8
@@ -34,6 +36,7 @@ pub fn format_of(bytes: Span) -> Format? {
   // A tar starts with a name, which could look like one of the others.
   if tar.is_start(start) { return :tar }
   if start.starts_with([0x1f, 0x8b]) { return :gzip }
+  if zip.is_start(start) { return :zip }
   if start.starts_with(ar.magic) { :ar } else { none }
 }
 
@@ -51,16 +54,10 @@ fn read_contents(bytes: Span, spool: Spool, nesting: Nesting, edit left: Allowan
 
   var contents = plain_contents(bytes)
   if nesting.depth < max_depth and format_of(bytes) is some(format) {
-    members = read_members(
-      Reader.new(format, bytes),
-      spool,
-      nesting,
-      edit left,
-    ) catch Unreadable(_) {
-      return contents
-    }
-
-    contents.archive = Archive { format, members }
+    {
+      members = read_members(Reader.new(format, bytes), spool, nesting, edit left)
+      contents.archive = Archive { format, members }
+    } catch Unreadable(_) {}
   }
 
   contents
@@ -72,13 +69,14 @@ fn plain_contents(bytes: Span) -> Contents {
   Contents { bytes, digest: hash.digest() }
 }
 
-type Reader = gzip(Span?) | tar(tar.Reader) | ar(ar.Reader)
+type Reader = gzip(Span?) | tar(tar.Reader) | zip(zip.Reader) | ar(ar.Reader)
 
 fn Reader.new(format: Format, archive: Span) -> Reader {
   match format {
     :gzip => :gzip(archive)
     :tar => :tar(tar.Reader.new(archive))
-    else => :ar(ar.Reader.new(archive))
+    :zip => :zip(zip.Reader.new(archive))
+    :ar => :ar(ar.Reader.new(archive))
   }
 }
 
@@ -86,6 +84,7 @@ fn Reader.next(edit self) -> Packed? {
   match edit self {
     :gzip(unread) => gzip_member(try unread.take())
     :tar(reader) => reader.next()
+    :zip(reader) => reader.next()
     :ar(reader) => reader.next()
   }
 }
@@ -106,25 +105,32 @@ fn read_members(
   from reader, spool
 
   var members = Map<Step, Member>(), uses = Map<List<u8>, Int>()
-  while reader.next() is some(found) {
+  while take reader.next() is some(found) {
     name = without_final_slashes(found.name)
     uses.increment(name)
     step: Step = if reader is :gzip(_) { :unpacked } else { :named(name, uses[name]) }
 
     inner = Nesting { depth: nesting.depth + 1, name_bytes: nesting.name_bytes + found.name.size }
-    spend(edit left.members, 1)
-    spend(edit left.name_bytes, inner.name_bytes + found.header.target.size)
-
-    // Further in, stored bytes are a part of a member that has been counted.
-    if nesting.depth == 0 and found.method == :stored { spend(edit left.bytes, found.data.size) }
-    bytes = unpacked(found.data, found.method, spool, edit left.bytes)
-    members[step] = Member {
-      header: found.header,
-      contents: read_contents(bytes, spool, inner, edit left),
-    }
+    members[step] = read_member(found, spool, inner, edit left)
   }
 
   members
+}
+
+fn read_member(take found: Packed, spool: Spool, nesting: Nesting, edit left: Allowance) -> Member {
+  from found, spool
+
+  // Further in, stored bytes are a part of a member that has been counted.
+  if nesting.depth == 1 and found.method.is_stored() { spend(edit left.bytes, found.data.size) }
+  var header = copy found.header, bytes = unpacked(found.data, found.method, spool, edit left.bytes)
+  if found.method is :zipped(_) and header.kind == :plain(:link) {
+    header.target = system.decode_file_name(packed.bytes_at(bytes, 0, bytes.size))
+    bytes = packed.part(bytes, 0, 0)
+  }
+
+  spend(edit left.members, 1)
+  spend(edit left.name_bytes, nesting.name_bytes + header.target.size)
+  Member { header, contents: read_contents(bytes, spool, nesting, edit left) }
 }
 
 fn without_final_slashes(name: [u8]) -> [u8] {
@@ -137,6 +143,13 @@ fn unpacked(data: Span, method: Method, spool: Spool, edit bytes_left: Size) -> 
   match method {
     :stored => data
     :gzipped => decompressed(data, :gzip, spool, edit bytes_left)
+    :zipped(Zipped { is_deflated, size, checksum }) => {
+      bytes = if is_deflated { decompressed(data, :raw, spool, edit bytes_left) } else { data }
+      var sum = u32(0)
+      bytes.read_with(piece => sum = crc.crc32(sum, piece))
+      if bytes.size != size or sum != checksum { fail Unreadable {} }
+      bytes
+    }
   }
 }
 

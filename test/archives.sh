@@ -27,6 +27,29 @@ investigate 1 '[ $(umask) = 0022 ] && n=9 || n=1; umask 022; cat a | gzip -n -$n
 expect_lines 'Caused by umask' '  a.gz: packed differently'
 has out '      + 00000000  1f 8b 08 00 00 00 00 00 04 03'
 
+investigate 1 'umask 022; pwd > p; ar rcD lib.a a p; touch -d 2020-01-01 lib.a; zip -qX x.zip lib.a' \
+  --only x.zip
+expect_lines 'Caused by path length' '  x.zip > lib.a > p: contents differ from line 1'
+
+# A zip has no zone, so its times are as the build's own TZ had them.
+for option in -0 -9 -fz; do
+  investigate 1 "mask=\$(umask); umask 022; ln -s \$mask link; touch -hd 2020-01-01 link
+    TZ=XYZ-1 zip -qXy $option x.zip a link" --only x.zip
+  expect_lines 'Caused by timestamps' \
+    '  x.zip > a: time was 2020-01-01 01:00:00, is 2021-02-01 02:01:02' \
+    'Caused by umask' '  x.zip > link: link target differs'
+done
+
+# Written to a pipe, a zip has each member's sizes after its data.
+investigate 1 'umask 022; pwd > p; touch -d 2020-01-01 p; zip -qX - p | cat > x.zip' --only x.zip
+expect_lines 'Caused by path length' '  x.zip > p: contents differ from line 1'
+
+for option in '-P secret' '-Z bzip2'; do
+  investigate 1 "umask 022; yes \$PWD | head -99 > p; zip -q $option x.zip p" --only x.zip
+  has out '  x.zip: contents differ from offset'
+  lacks out 'x.zip > p'
+done
+
 investigate 1 'umask 022; pwd | gzip -n | head -c -4 > x.gz' --only x.gz
 expect_findings 'Caused by path length: x.gz'
 has out '  x.gz: contents differ from offset'
