@@ -10,7 +10,7 @@ pub data Unreadable {}
 pub const max_header_bytes = 16 << 20
 
 // How a member's data is turned into its contents.
-pub type Method = stored | gzipped | zipped(Zipped)
+pub type Method = stored | gzipped | zipped(Zipped) | sparse(Sparse)
 
 pub fn Method.is_stored(self) -> Bool {
   self is :stored | :zipped(Zipped { is_deflated: false, .. })
@@ -18,6 +18,10 @@ pub fn Method.is_stored(self) -> Bool {
 
 // The size and the checksum are those of the contents. A link's contents are its target.
 pub data Zipped { is_deflated: Bool, size: Int, checksum: u32 }
+
+// Each run is some zeros, and then some of the data. `size` is that of them all.
+pub data Sparse { runs: List<Run>, size: Int }
+pub data Run { hole: Size, size: Size }
 
 pub data Packed { name: List<u8>, header: Header, data: Span, method: Method = :stored }
 

@@ -1,6 +1,7 @@
 // Reads the records in which a pax archive gives what doesn't fit in a tar header.
 import system { FileTime }
 import ./packed { Unreadable }
+import ./sparse
 
 // Each of these takes the place of a field in the header.
 pub data Overrides {
@@ -8,6 +9,11 @@ pub data Overrides {
   target: List<u8>? = none,
   size: Int? = none,
   time: FileTime? = none,
+  // These are for a sparse member, whose other name and size are made up.
+  real_name: List<u8>? = none,
+  real_size: Int? = none,
+  map: List<Int> = [],
+  is_map_in_data: Bool = false,
 }
 
 // A record is like "16 path=lib/a.o\n", and starts with its own size.
@@ -31,7 +37,13 @@ fn Overrides.set(edit self, key: Str, value: [u8]) {
     "linkpath" => @target = if is_empty { none } else { some(copy value) }
     "size" => @size = if is_empty { none } else { some(packed.number(value)) }
     "mtime" => @time = if is_empty { none } else { some(read_time(value)) }
-    else => if key.starts_with("GNU.sparse.") { fail Unreadable {} }
+    "GNU.sparse.name" => @real_name = some(copy value)
+    "GNU.sparse.size" | "GNU.sparse.realsize" => @real_size = packed.number(value)
+    "GNU.sparse.major" => @is_map_in_data = packed.number(value) > 0
+    "GNU.sparse.map" | "GNU.sparse.offset" | "GNU.sparse.numbytes" => {
+      for digits in value.split(',') { sparse.add_number(edit @map, packed.number(digits)) }
+    }
+    else => {}
   }
 }
 

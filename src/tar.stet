@@ -4,6 +4,7 @@ import ./header { Header, Kind }
 import ./packed { Packed, Unreadable }
 import ./pax { Overrides }
 import ./span { Span }
+import ./sparse
 
 pub const block_bytes = 512
 
@@ -35,7 +36,12 @@ pub fn Reader.next(edit self) -> Packed? {
       'x' | 'X' => local.read(@read_bytes(number(block[124..136])))
       'g' => @global.read(@read_bytes(number(block[124..136])))
       'V' => _ = @read_part(number(block[124..136]))
-      'M' | 'S' => fail Unreadable {}  // the rest of a file from another volume, or a sparse one
+      'M' => fail Unreadable {}  // the rest of a file from another volume
+      'S' => {
+        local.real_size = number(block[483..495])
+        local.map = @read_map(block)
+        return @read_member(block, local)
+      }
       else => return @read_member(block, local)
     }
   }
@@ -46,7 +52,7 @@ fn Reader.read_member(edit self, block: [u8], local: Overrides) -> Packed {
   require block.size == block_bytes
 
   flag = block[156]
-  name: List<u8> = local.name else @global.name else short_name(block)
+  name: List<u8> = local.real_name else local.name else @global.name else short_name(block)
   kind = if flag is '0' | 0 and name.ends_with("/") { :plain(:folder) } else { kind_of(flag) }
   target: List<u8> = if flag is '1' | '2' {
     local.target else @global.target else packed.before_nul(block[157..257])
@@ -70,7 +76,32 @@ fn Reader.read_member(edit self, block: [u8], local: Overrides) -> Packed {
   }
 
   data = @read_part(size)
-  Packed { name, header, data: if kind == :plain(:file) { data } else { packed.part(data, 0, 0) } }
+  if kind != :plain(:file) {
+    return Packed { name, header, data: packed.part(data, 0, 0) }
+  }
+
+  real_size = local.real_size else return Packed { name, header, data }
+  (map, runs) = if local.is_map_in_data {
+    sparse.split_off_map(data)
+  } else {
+    (copy local.map, data)
+  }
+
+  Packed { name, header, data: runs, method: :sparse(sparse.layout(map, runs.size, real_size)) }
+}
+
+// In GNU's format, a sparse member's map starts in its header, and may go on in further blocks.
+fn Reader.read_map(edit self, block: [u8]) -> List<Int> {
+  require block.size == block_bytes
+
+  var map = List<Int>(), fields = copy block[386..482], has_more = block[482] != 0
+  loop {
+    for field in fields.chunks(12) { sparse.add_number(edit map, number(field)) }
+    if not has_more { return map }
+    next = @read_bytes(block_bytes)
+    fields = next[..504]
+    has_more = next[504] != 0
+  }
 }
 
 // POSIX says that an unknown flag means a file.

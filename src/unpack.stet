@@ -7,7 +7,7 @@ import ./ar
 import ./header { Header }
 import ./location { Step }
 import ./members { Archive, Contents, Format, Member }
-import ./packed { Method, Packed, Unreadable, Zipped }
+import ./packed { Method, Packed, Sparse, Unreadable, Zipped }
 import ./scratch { Spool }
 import ./span { Span }
 import ./tar
@@ -150,7 +150,25 @@ fn unpacked(data: Span, method: Method, spool: Spool, edit bytes_left: Size) -> 
       if bytes.size != size or sum != checksum { fail Unreadable {} }
       bytes
     }
+    :sparse(layout) => {
+      spend(edit bytes_left, layout.size)
+      with_holes(data, layout, spool)
+    }
   }
+}
+
+fn with_holes(data: Span, layout: Sparse, spool: Spool) -> Span {
+  from spool
+
+  start = spool.size()
+  var at = 0
+  for run in layout.runs {
+    spool.add_zeros(run.hole)
+    packed.part(data, at, run.size).read_with(piece => spool.add(piece))
+    at += run.size
+  }
+
+  spool.since(start)
 }
 
 fn decompressed(data: Span, format: gzip.Format, spool: Spool, edit bytes_left: Size) -> Span {

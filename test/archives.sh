@@ -87,6 +87,13 @@ for format in ustar gnu 'pax --pax-option=delete=atime,delete=ctime'; do
     'Caused by path length' "  x.tar > $long/p: contents differ from line 1"
 done
 
+# The holes are a part of the contents. There are too many runs for one header.
+for format in gnu pax 'pax --sparse-version=0.0' 'pax --sparse-version=0.1'; do
+  investigate 1 "umask 022; for n in \$(seq 40); do truncate -s \$((n * 20000)) p; echo \$n >> p; done
+    echo \${#PWD} >> p; $T --format=$format --sparse -cf x.tar p" --only x.tar --rounds 1
+  has out '  x.tar > p: contents differ from offset 80000'
+done
+
 # Neither a hostile name nor an archive that isn't compared makes a difference.
 investigate $no_difference "umask 022; echo x > m; $T -P --transform 's,^,../../../,' -cf x.tar m
   pwd > m; $T -cf other.tar m" --only x.tar
