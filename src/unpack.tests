@@ -1,6 +1,8 @@
 import io
 import system { FakeDisk }
-import ./samples { ar_member, ar_of, compressed, headers, opened, tar_member, tar_of }
+import ./samples {
+  ZipMember, ar_member, ar_of, compressed, headers, opened, pax_header, tar_member, tar_of, zip_of,
+}
 import ./scratch { NoRoom }
 
 with Fs, Disk, FileInfo, FileControl = FakeDisk.new()
@@ -71,4 +73,35 @@ test "a full disk is told apart from damage, and nothing is left on it" {
   Fs.free_bytes = 50_000
   expect opened(archive) fails NoRoom {}
   expect io.list_names("scratch") == []
+}
+
+// Has each format and each kind of header, with nothing compressed that would hide them from
+// damage.
+fn every_format() -> List<List<u8>> {
+  gzip = compressed("data")
+  ar = ar_of([ar_member("//", "long/\n"), ar_member("/0", gzip), ar_member("#1/1", "ab")])
+  members = [
+    ZipMember { name: "a", data: ar, is_deflated: true },
+    ZipMember { name: "link", data: "a".bytes, mode: 0o120777 },
+  ]
+  tar = tar_of([
+    pax_header(["mtime=-1.5", "size=515", "GNU.sparse.major=1", "GNU.sparse.realsize=9"]),
+    tar_member("a", "1\n4\n3\n".pad_end(512, '\0') + "end"),
+    tar_member("name", "long", 'L'),
+    tar_member("b", ar),
+  ])
+  [gzip, ar, zip_of(members), zip_of(members, is_zip64: true), tar]
+}
+
+type Damage = List<(u16, u8)> where it.size <= 4
+
+test "whatever is damaged, an archive is opened or is a plain file" (damage: Damage, cut: u16?) {
+  for archive in every_format() {
+    var bytes = copy archive
+    for (at, byte) in damage { bytes[Int(at) % archive.size] = byte }
+    if cut is some(size) { bytes.truncate(size) }
+    lines = opened(bytes, Allowance { bytes: 100_000 })
+    if bytes == archive { expect lines is not none }
+    expect io.list_names("scratch") == []
+  }
 }
