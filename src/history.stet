@@ -22,7 +22,15 @@ fn Subject.archives_around(self) -> List<Location> {
 
   :output(location, aspect) = self else return []
   count = if aspect is :order | :packing { location.steps.size + 1 } else { location.steps.size }
-  List.filled_by(count, size => Location { path: location.path, steps: location.steps[..size] })
+  archives =
+    List.filled_by(count, size => Location { path: location.path, steps: location.steps[..size] })
+  prove every archive: Location {
+    if @is_inside(archive) {
+      archive.steps.size < count and archives[archive.steps.size] == archive
+    }
+  }
+
+  archives
 }
 
 // `detail` has the lines that show it.
@@ -261,8 +269,19 @@ pub fn History.samples(self, subject: Subject) -> List<Sample> {
 
 // Returns the builds that lacked an archive around `subject`, or couldn't open one.
 fn History.positions_hiding(self, subject: Subject) -> List<Int> {
+  claim every at in 0..@trials.size {
+    result.has(at) == any archive: Location {
+      subject.is_inside(archive) and @trials[at].hides_inside(archive)
+    }
+  }
+
+  archives = subject.archives_around()
   var positions = List<Int>()
-  for archive in subject.archives_around() {
+  for count, archive in archives {
+    invariant every at in 0..@trials.size {
+      positions.has(at) == any done in archives[..count] { @trials[at].hides_inside(done) }
+    }
+
     positions += @positions(:output(archive, :kind)) + @positions(:output(archive, :contents))
   }
 

@@ -155,14 +155,7 @@ fn Lab.differences(self, first: Reference, changes: Changes, run: Run) -> List<D
     if run.ending != :succeeded {
       result.size == 1 and result[0].subject == :ending
     } else {
-      any Outputs.compare returned found {
-        (every one in found {
-          any kept in result { stands_for(kept.subject, one.0, one.1) }
-        })
-          and every kept in result {
-            any one in found { stands_for(kept.subject, one.0, one.1) }
-          }
-      }
+      any Outputs.compare returned found { is_record_of(result, found) }
     }
   }
 
@@ -174,8 +167,23 @@ fn Lab.differences(self, first: Reference, changes: Changes, run: Run) -> List<D
   built.read_digests(path => first.compared.has(path))
   found = first.compared.compare(first.built.entries, built.entries, @scratch.holder_path(changes))
   var differences = List<Difference>()
-  for (path, aspect) in found { differences += @explain(first.built, built, path, aspect) }
+  for at, (path, aspect) in found {
+    invariant is_record_of(differences, found[..at])
+
+    differences += @explain(first.built, built, path, aspect)
+  }
+
   differences
+}
+
+// Nothing that was found is lost, and nothing is made up.
+spec fn is_record_of(differences: [Difference], found: [(Text, Aspect)]) -> Bool {
+  (every one in found {
+    any kept in differences { stands_for(kept.subject, one.0, one.1) }
+  })
+    and every kept in differences {
+      any one in found { stands_for(kept.subject, one.0, one.1) }
+    }
 }
 
 // Whether `subject` is that difference, or is inside a file that differs in its contents.
@@ -206,6 +214,19 @@ fn Lab.explain(self, was: Built, now: Built, path: Text, aspect: Aspect) -> List
 
 // Returns nothing if the files are to be compared as plain ones.
 fn Lab.look_inside(self, was: Built, now: Built, path: Text) -> List<Difference> {
+  claim if succeeds {
+    every one in result { stands_for(one.subject, path, :contents) }
+  }
+
+  // All that comparing the two archives finds is recorded.
+  claim if succeeds and not result.is_empty() {
+    any members.compare returned found {
+      result.size == found.size and every at, one in found {
+        result[at].subject == :output(Location { path, steps: one.steps }, one.aspect)
+      }
+    }
+  }
+
   old_file = was.folder.open(path)
   new_file = now.folder.open(path)
   format = unpack.format_of(Span.of(old_file))
