@@ -1,4 +1,6 @@
 // Reads static libraries and .deb files, with GNU's long names or BSD's.
+must not panic
+
 import system { FileTime }
 import ./header { Header }
 import ./packed { Packed, Unreadable }

@@ -1,4 +1,6 @@
 // What an archive says about a member, besides its name and contents.
+must not panic
+
 import system { FileKind, FileTime }
 import time { Date }
 

@@ -1,5 +1,7 @@
 // What the readers of the archive formats have in common. They only say where each member's data
 // is, and src/unpack.stet does the rest.
+must not panic
+
 import ./header { Header }
 import ./span { Span }
 
@@ -20,7 +22,7 @@ pub fn Method.is_stored(self) -> Bool {
 pub data Zipped { is_deflated: Bool, size: Int, checksum: u32 }
 
 // Each run is some zeros, and then some of the data. `size` is that of them all.
-pub data Sparse { runs: List<Run>, size: Int }
+pub data Sparse { runs: List<Run>, size: Size }
 pub data Run { hole: Size, size: Size }
 
 pub data Packed { name: List<u8>, header: Header, data: Span, method: Method = :stored }

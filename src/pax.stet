@@ -1,4 +1,6 @@
 // Reads the records in which a pax archive gives what doesn't fit in a tar header.
+must not panic
+
 import system { FileTime }
 import ./packed { Unreadable }
 import ./sparse

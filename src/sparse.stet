@@ -1,4 +1,6 @@
 // Reads the map that tar --sparse stores in place of a file's holes.
+must not panic
+
 import ./packed { Run, Sparse, Unreadable }
 import ./span { Span }
 
@@ -34,8 +36,9 @@ pub fn split_off_map(data: Span) -> (List<Int>, Span) {
   fail Unreadable {}
 }
 
-// Checks that `map` lays out `stored` bytes, in order, in a file of `size`.
-pub fn layout(map: [Int], stored: Size, size: Int) -> Sparse {
+// Checks that `map` lays out `stored` bytes, in order, in a file of `real_size`.
+pub fn layout(map: [Int], stored: Size, real_size: Int) -> Sparse {
+  size = Size.of(real_size) else fail Unreadable {}
   var runs = List<Run>(), end = 0, left = stored
   for pair in map.chunks(2) {
     [offset, count] = pair else fail Unreadable {}

@@ -48,3 +48,8 @@ test "holes count toward the limit" {
   expect opened(archive, Allowance { bytes: 2000 }) is not none
   expect opened(archive, Allowance { bytes: 1999 }) is none
 }
+
+test "a size that no file could have is damage" {
+  member = pax_header(["GNU.sparse.size={Int.max_value()}"]) + tar_member("a")
+  expect opened(tar_of([member])) is none
+}

@@ -1,4 +1,6 @@
 // Reads tar archives in the ustar, GNU and pax formats.
+must not panic
+
 import system { FileTime }
 import ./header { Header, Kind }
 import ./packed { Packed, Unreadable }

@@ -1,4 +1,6 @@
 // Opens an archive, and those that are inside it, within limits that no archive can get past.
+must only panic explicitly
+
 import crc
 import gzip
 import sha256 { Sha256 }
@@ -27,7 +29,7 @@ pub data Allowance {
 // This passes through the nested archives, since they count toward the one that they're in.
 data TooLarge {}
 
-fn spend(edit left: Size, amount: Int) { left = Size.of(left - amount) else fail TooLarge {} }
+fn spend(edit left: Size, amount: Size) { left = Size.of(left - amount) else fail TooLarge {} }
 
 // Tells the kind of an archive from how it starts.
 pub fn format_of(bytes: Span) -> Format? {
@@ -42,12 +44,15 @@ pub fn format_of(bytes: Span) -> Format? {
 
 // What has to be decompressed goes in `spool`.
 pub fn open(file: Span, spool: Spool, allowance: Allowance = Allowance {}) -> Contents {
+  // Nothing is written anywhere else, whatever the members are named.
+  claim never uses files except [files.read, Spool.add, Spool.add_zeros]
+
   var left = copy allowance
   read_contents(file, spool, Nesting {}, edit left) catch TooLarge(_) { plain_contents(file) }
 }
 
 // How many archives something is inside, and the size of the names that lead to it.
-data Nesting { depth: Int = 0, name_bytes: Int = 0 }
+data Nesting { depth: Size = 0, name_bytes: Size = 0 }
 
 fn read_contents(bytes: Span, spool: Spool, nesting: Nesting, edit left: Allowance) -> Contents {
   from bytes, spool
@@ -103,6 +108,7 @@ fn read_members(
   edit left: Allowance,
 ) -> Map<Step, Member> {
   from reader, spool
+  require nesting.depth < max_depth
 
   var members = Map<Step, Member>(), uses = Map<List<u8>, Int>()
   while take reader.next() is some(found) {
@@ -110,7 +116,10 @@ fn read_members(
     uses.increment(name)
     step: Step = if reader is :gzip(_) { :unpacked } else { :named(name, uses[name]) }
 
-    inner = Nesting { depth: nesting.depth + 1, name_bytes: nesting.name_bytes + found.name.size }
+    spend(edit left.members, 1)
+    name_bytes = Size.of(nesting.name_bytes + found.name.size) else fail TooLarge {}
+    spend(edit left.name_bytes, name_bytes)
+    inner = Nesting { depth: nesting.depth + 1, name_bytes }
     members[step] = read_member(found, spool, inner, edit left)
   }
 
@@ -128,8 +137,7 @@ fn read_member(take found: Packed, spool: Spool, nesting: Nesting, edit left: Al
     bytes = packed.part(bytes, 0, 0)
   }
 
-  spend(edit left.members, 1)
-  spend(edit left.name_bytes, nesting.name_bytes + header.target.size)
+  spend(edit left.name_bytes, header.target.size)
   Member { header, contents: read_contents(bytes, spool, nesting, edit left) }
 }
 

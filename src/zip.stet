@@ -1,4 +1,6 @@
 // Reads zip archives, including zip64, by the directory at their end.
+must not panic
+
 import cursor
 import system { FileKind }
 import ./header { Header }
