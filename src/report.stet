@@ -115,7 +115,7 @@ fn show_all(
       }
 
       if hidden > 0 {
-        more = hidden.with_noun("more member differs", "more members differ")
+        more = if hidden == 1 { "1 more member differs" } else { "{hidden} more members differ" }
         lines += show(:output(file, aspect), ["and {more} in {aspect.name}"], selection)
       }
     }

@@ -29,3 +29,20 @@ for file in "$(printf 'bad\377')" .hidden.tmp; do
   investigate 2 'touch log; find deep/ -mindepth 20 -type d -execdir touch "$FILE" ";"'
   has err 'the link deep leads out of the source'
 done
+
+# A large member, and many members. Those that reach the limits are in slow/bombs.sh.
+rm app/deep
+investigate 1 'mask=$(umask); umask 022; { head -c 30000000 /dev/zero; echo $mask; } > large
+  tar --mtime=@0 -cf - large | gzip -n1 > x.tgz' --only x.tgz --rounds 1
+expect_lines 'Caused by umask' '  x.tgz > large: contents differ from offset 30000002'
+
+# A zip with this many needs zip64.
+python3 -c 'import zipfile
+for mask, mode in [("0022", 0o644), ("0007", 0o660)]:
+    with zipfile.ZipFile(f"app/{mask}", "w") as file:
+        for number in range(66_000):
+            info = zipfile.ZipInfo(str(number))
+            info.external_attr = mode << 16
+            file.writestr(info, "")'
+investigate 1 'mask=$(umask); umask 022; cp $mask x.zip' --only x.zip --rounds 1
+has out '  x.zip: and 65995 more members differ in mode'
