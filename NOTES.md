@@ -1,9 +1,7 @@
 # Notes
 
 ## Open questions about the spec
-- **Is it right that an archive with over 1,000,000 members, or over 100 MB of names, isn't opened?** The ticket gives no such limits. But a few kilobytes can unpack to 70 million empty members within the 4 GiB, which would use up the memory, and rule 13 comes first.
-- **Does a tar inside a gzip count once or twice toward the 4 GiB?** Here it's once, so an x.tar.gz that unpacks to 3 GiB is opened. What counts is the outer archive's members, and all that's decompressed further in.
-- **If a cause damages an archive whose members also vary on their own, should it be blamed for `contents differ`?** Here that's unexplained, since changing it back doesn't make the contents the same, and rules 1 and 2 come first.
+- **May a run pass if all that differed is ignored, but is in what an `--only` path leads to,** as with `--only dist --ignore dist/log`? The ticket would leave the log out, but it doesn't name rule 8, and dist did differ. So here rule 8 comes first, and that run is trouble. If rule 8 should give way for a part of a folder, it's still worth keeping for `--only libf.so --ignore libf.so.1`, which would pass on the link alone.
 
 ## Rules that must always hold
 1. A cause is blamed only if changing it produced the difference and changing it back removed it.
@@ -19,21 +17,29 @@
 11. Looking inside never changes whether two builds differ. Archives whose bytes differ never pass, and identical ones never differ.
 12. A member that varies on its own is never blamed, and doesn't hide another member's cause.
 13. No archive, however damaged or hostile, makes whydiffer crash, hang, or write outside its scratch folder.
+14. Ignoring `tmp` never hides a difference in `tmp.txt`, or anywhere else that I didn't ask it to.
+15. A report that ignored something always says so.
 
 ## Other rules that a user would notice
 - "Timestamps" are the modification times of the source's files, and not the clock. An output that holds the time of its build is reported as varying on its own, if the time shows a change during the run.
 - "Umask" is the build's alone. Every copy has the source's own modes.
-- The output is everything in the copy, and beside it, once the build has ended, unless `--only` narrows it.
+- The output is everything in the copy, and beside it, once the build has ended, unless `--only` narrows it or `--ignore` leaves some out.
+- `--ignore .` leaves out the whole copy, so that only what's beside it is compared. `--ignore ..` is trouble, and so is a path that climbs higher and comes back.
+- The folders above an ignored path are still compared, and count as written if they're new.
+- A run or a replay that finds no difference is trouble if `--ignore` hid one in what an `--only` path leads to, or hid that the path came to lead elsewhere. That goes for an inconclusive one too. One that finds another difference leaves out what's ignored, as usual.
+- Ignoring a link that leads out of the source, or a path through it, doesn't stop that place from being watched.
+- Ignored files still count toward whether a variation took hold, and toward whether the source changed.
 - A build runs with the user's rights and no sandbox. The program gives it no way to the source that it knows of, and stops with an error if the source changes anyway.
 - The command sees its own name and arguments as if it were typed in the copy's top folder, where relative entries of PATH start too. A script needs a #! line.
 - An output's presence and kind, contents, mode and link target are judged separately. Its times, owner, extended attributes and device numbers aren't compared.
 - A member's presence and kind, contents, mode, link target and time are judged separately, and so are an archive's order and its packing. Anything else in an archive, such as an owner or a zip's extra times, is packing, and shows only if nothing inside differs.
 - A build never counts as removing a member's difference if it lacks the member or couldn't open an archive around it. Nor does it for an archive's packing or whole contents, if something inside differed. Order is judged in any build that opened the archive, on the members that it shares with the first.
+- If a cause damages an archive whose members also vary on their own, its `contents differ` is unexplained.
 - An archive is told by how it starts. So a zip behind a script, a tar with no members, a V7 tar and a thin ar are plain files.
 - A tar without its two closing blocks is damaged, and so is a gzip that's followed by anything but zeros or another gzip. Bytes after the end of a tar or a zip are packing.
 - A zip's member that has no Unix mode has the mode 0000. A fraction of a second is kept to the nanosecond, and shown without final zeros.
 - `(unpacked)` is left out only right before a name, so the order of a compressed tar is shown under `x.tar.gz > (unpacked)`. Lines about order and packing are never left out.
-- The first build has to succeed, and to write something at each compared path. Otherwise the run is trouble and not a pass. For a path with links, it's enough to write one of them, or something where the path ends.
+- The first build has to succeed, and to write something that isn't ignored at each compared path. Otherwise the run is trouble and not a pass. For a path with links, it's enough to write one of them, or something where the path ends.
 - A partly built source isn't refused. A file or a link counts as written if it's new, or if its mode, inode, size or times changed, even with the same contents.
 - Up to its first link, an `--only` path is taken as it's spelled, so `lib/../out` is `out` even if there's no lib. From there on it's followed as the system would.
 - `--only dist/x` is trouble if the link dist leads to no x, even if the build wrote that link.
