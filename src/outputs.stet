@@ -9,7 +9,7 @@ import ./problem { Problem }
 import ./routes
 import ./scratch { Built }
 import ./span { Span }
-import ./tree { Entry, Tree }
+import ./tree { Entry, Tree, is_below }
 
 // The paths that the user chose. They start at the copy's top. With none, everything is compared.
 pub type Selection { copy_name: Text, given: List<Text> }
@@ -56,12 +56,6 @@ spec fn Root.covers(self, path: Str) -> Bool {
     } else {
       path.starts_with(@end) and (path.size == @end.size or path[@end.size] == '/')
     }
-}
-
-fn is_below(path: Str, root: Str) -> Bool {
-  if root.is_empty() { return not path.is_empty() }
-  rest = path.strip_prefix(root) else return false
-  rest.is_empty() or rest.starts_with("/")
 }
 
 // What's compared, by its real paths. Only a build can tell, so this comes from `Selection.settle`.

@@ -32,6 +32,13 @@ pub fn join(folder: Str, name: Str) -> Text {
   if folder.is_empty() { name } else { "{folder}/{name}" }
 }
 
+// Whether `path` is `root` or is in it. The top isn't below itself.
+pub fn is_below(path: Str, root: Str) -> Bool {
+  if root.is_empty() { return not path.is_empty() }
+  rest = path.strip_prefix(root) else return false
+  rest.is_empty() or rest.starts_with("/")
+}
+
 // Lists everything in `top` without following links or reading files. `before_entering` is called
 // with each folder's path and mode, once that mode has been recorded.
 pub fn list<E>(top: io.Folder, before_entering: fn(Str, Int) fails E | io.Error) -> Tree {

@@ -1,0 +1,53 @@
+// The paths that --ignore leaves out of the comparison.
+//
+// Paths here start at the folder that holds the copy, except for those that the user gave.
+import ./excerpt
+import ./links
+import ./problem { Problem }
+import ./tree
+
+// `spellings` has each path once, with a way that the user spelled it.
+pub type Ignored { spellings: Map<Text, Text> }
+
+pub fn Ignored.nothing() -> Ignored { Ignored { spellings: Map() } }
+
+// The paths in `given` start at the copy's top.
+pub fn Ignored.new(copy_name: Str, given: [Text]) -> Ignored {
+  var spellings = Map<Text, Text>()
+  for spelling in given {
+    path = as_spelled(copy_name, spelling) else fail Problem {
+      message: "{option(spelling)} has to be a relative path, in the source folder or beside it",
+    }
+
+    spellings[path] = spelling
+  }
+
+  Ignored { spellings }
+}
+
+// Follows no link. Returns none unless the path stays in the copy or beside it.
+fn as_spelled(copy_name: Str, spelling: Str) -> Text? {
+  if spelling.is_empty() or spelling.starts_with("/") { return none }
+
+  var here: List<Text> = [copy_name]
+  for name in links.names(spelling) {
+    if name == ".." { _ = try here.pop() } else { here.push(name) }
+  }
+
+  if here.is_empty() { none } else { here.join("/") }
+}
+
+fn option(spelling: Str) -> Text { "--ignore {excerpt.quote_name(spelling)}" }
+
+pub fn Ignored.is_empty(self) -> Bool { @spellings.is_empty() }
+
+pub fn Ignored.paths(self) -> List<Text> { @spellings.keys() }
+
+pub fn Ignored.has(self, path: Str) -> Bool { @spellings.any((top, _) => tree.is_below(path, top)) }
+
+// Names the options that leave out any of `paths`, for a message.
+pub fn Ignored.options_for(self, paths: [Text]) -> List<Text> {
+  @spellings.keys()
+    .filter(top => paths.any(path => tree.is_below(path, top)))
+    .map(top => option(@spellings[top]))
+}
