@@ -9,8 +9,6 @@ import ./tree
 // `spellings` has each path once, with a way that the user spelled it.
 pub type Ignored { spellings: Map<Text, Text> }
 
-pub fn Ignored.nothing() -> Ignored { Ignored { spellings: Map() } }
-
 // The paths in `given` start at the copy's top.
 pub fn Ignored.new(copy_name: Str, given: [Text]) -> Ignored {
   var spellings = Map<Text, Text>()
@@ -43,7 +41,17 @@ pub fn Ignored.is_empty(self) -> Bool { @spellings.is_empty() }
 
 pub fn Ignored.paths(self) -> List<Text> { @spellings.keys() }
 
-pub fn Ignored.has(self, path: Str) -> Bool { @spellings.any((top, _) => tree.is_below(path, top)) }
+pub fn Ignored.has(self, path: Str) -> Bool {
+  claim result == @covers(path)
+
+  @spellings.any((top, _) => tree.is_below(path, top))
+}
+
+pub spec fn Ignored.covers(self, path: Str) -> Bool {
+  any top, _ in @spellings {
+    path.starts_with(top) and (path.size == top.size or path[top.size] == '/')
+  }
+}
 
 // Names the options that leave out any of `paths`, for a message.
 pub fn Ignored.options_for(self, paths: [Text]) -> List<Text> {

@@ -4,6 +4,7 @@
 // its source, as dpkg-buildpackage does.
 import system { FileKind }
 import ./excerpt
+import ./ignored { Ignored }
 import ./links
 import ./problem { Problem }
 import ./routes
@@ -11,10 +12,11 @@ import ./scratch { Built }
 import ./span { Span }
 import ./tree { Entry, Tree, is_below }
 
-// The paths that the user chose. They start at the copy's top. With none, everything is compared.
-pub type Selection { copy_name: Text, given: List<Text> }
+// `given` has the paths that the user chose, which start at the copy's top. With none, everything
+// is chosen. What's chosen is compared unless it's ignored.
+pub type Selection { copy_name: Text, given: List<Text>, pub readonly ignored: Ignored }
 
-pub fn Selection.new(copy_name: Str, given: [Text]) -> Selection {
+pub fn Selection.new(copy_name: Str, given: [Text], to_ignore: [Text] = []) -> Selection {
   claim if succeeds { result.given == given and result.copy_name == copy_name }
 
   // Where a later `..` leads depends on the links that the build makes.
@@ -24,9 +26,10 @@ pub fn Selection.new(copy_name: Str, given: [Text]) -> Selection {
     }
   }
 
-  Selection { copy_name, given }
+  Selection { copy_name, given, ignored: Ignored.new(copy_name, to_ignore) }
 }
 
+// Whether everything is chosen, though some of it may be ignored.
 pub fn Selection.is_everything(self) -> Bool { @given.is_empty() }
 
 fn not_in_copy(path: Str) -> Problem {
@@ -59,24 +62,28 @@ spec fn Root.covers(self, path: Str) -> Bool {
 }
 
 // What's compared, by its real paths. Only a build can tell, so this comes from `Selection.settle`.
-pub type Outputs { roots: List<Root> }
+pub type Outputs { roots: List<Root>, ignored: Ignored }
 
 pub fn Outputs.has(self, path: Str) -> Bool {
   claim result == @covers(path)
 
-  @roots.any(root => root.has(path))
+  @roots.any(root => root.has(path)) and not @ignored.has(path)
 }
 
 pub spec fn Outputs.covers(self, path: Str) -> Bool {
-  any root in @roots { root.covers(path) }
+  (any root in @roots { root.covers(path) }) and not @ignored.covers(path)
 }
 
 // Follows each path in the first build. `built` lists the folder at the absolute path `holder`, and
 // `copied` lists the copy as it was before that build.
 pub fn Selection.settle(self, holder: Str, copied: Tree, built: Tree) -> Outputs {
   claim if succeeds and @given.is_empty() {
-    every path: Text { result.covers(path) == (path != "") }
+    every path: Text {
+      result.covers(path) == (path != "" and not @ignored.covers(path))
+    }
   }
+
+  claim if succeeds { identical(result.ignored, @ignored) }
 
   // Each path has a root, with the links and the end that following it found.
   claim if succeeds and not @given.is_empty() {
@@ -88,7 +95,7 @@ pub fn Selection.settle(self, holder: Str, copied: Tree, built: Tree) -> Outputs
   var roots = @given.map(path => @find_root(path, holder, built))
   if roots.is_empty() { roots.push(Root { path: "", links: [], end: "" }) }
   for root in roots { @check_written(root, copied, built) }
-  Outputs { roots }
+  Outputs { roots, ignored: @ignored }
 }
 
 spec fn Root.was_followed(self, holder: Str, built: Tree) -> Bool {
@@ -118,12 +125,19 @@ fn Selection.find_root(self, given: Str, holder: Str, built: Tree) -> Root {
 // Comparing files that the build never wrote would pass whatever the build did, so each root needs
 // something in it that's new since `copied` was listed.
 fn Selection.check_written(self, root: Root, copied: Tree, built: Tree) {
-  if built.any((path, entry) => root.has(path) and @was_written(copied, path, entry)) { return }
+  var left_out = List<Text>()
+  for path, entry in built {
+    if not root.has(path) or not @was_written(copied, path, entry) { continue }
+    if not @ignored.has(path) { return }
+    left_out.push(path)
+  }
 
   named = if root.links.is_empty() { root.end } else { root.path }
   place = if named.is_empty() { "in its copy of the source" } else { "at {@display(named)}" }
+  options = @ignored.options_for(left_out + [root.end])
+  apart = if options.is_empty() { "" } else { " but what's left out by {options.join(" and ")}" }
   fail Problem {
-    message: "the build wrote nothing {place}, so there's nothing to compare. Is the source already built?",
+    message: "the build wrote nothing {place}{apart}, so there's nothing to compare. Is the source already built?",
   }
 }
 
@@ -210,14 +224,19 @@ pub fn Outputs.compare(self, was: Tree, now: Tree, holder: Str) -> List<(Text, A
     }
   }
 
+  claim if succeeds {
+    every found in result { not @ignored.covers(found.0) }
+  }
+
   // Two builds are called the same only if each path still ends where it did.
-  claim if succeeds and result.is_empty() {
+  claim if succeeds and result.is_empty() and @ignored.is_empty() {
     every root in @roots { root.still_leads_to_end(holder, now) }
   }
 
   var found = @differing_paths(was, now)
   for root in @roots {
-    if root.detour(was, now, holder) is some(difference) { found.push_unique(difference) }
+    difference = root.detour(was, now, holder) else continue
+    if not @ignored.has(difference.0) { found.push_unique(difference) }
   }
 
   found

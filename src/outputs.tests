@@ -19,8 +19,8 @@ fn sample_build() -> Tree {
 const holder = "/work/b"
 
 // What `given` selects, if the build wrote all of `built`.
-fn settled(given: [Text], built: Tree) -> Outputs {
-  Selection.new("app", given).settle(holder, Tree(), built)
+fn settled(given: [Text], built: Tree, to_ignore: [Text] = []) -> Outputs {
+  Selection.new("app", given, to_ignore).settle(holder, Tree(), built)
 }
 
 test "compares presence, kind, contents, mode and link target, but not times or inodes" {
@@ -110,4 +110,51 @@ test "a path that leads elsewhere differs, even if its links read the same" {
   expect settled(["latest", "./latest"], first).compare(first, later, holder)
     == [("app/latest", :target)]
   expect settled(["lib/../out"], first).compare(first, later, holder) == [("app/lib", :kind)]
+}
+
+test "whatever is at an ignored path is left out, even whether it's there" {
+  var later = sample_build()
+  later["app/out"] = each(entry(:folder), link_to("a"), Entry { ..entry(:file), mode: 0o755 })
+  for path in ["app/out.txt", "app/out/a", "app/tmp", "app/tmp/a", "build.log"] {
+    later[path] = entry(:file)
+  }
+
+  to_ignore: List<Text> = ["out", "tmp", "../build.log", "none"]
+  expect settled([], sample_build(), to_ignore).compare(sample_build(), later, holder)
+    == [("app/out.txt", :kind)]
+  expect settled([], later, to_ignore).compare(later, sample_build(), holder)
+    == [("app/out.txt", :kind)]
+}
+
+test "an ignored path follows no link, and leaves the folders above it in" {
+  var first = sample_build()
+  first["app/latest"] = link_to("out")
+  var later = copy first
+  later["app/out"].digest = [1; 32]
+  later["app/logs"] = entry(:folder)
+  later["app/logs/a"] = entry(:file)
+  expect settled([], first, ["latest", "logs/a"]).compare(first, later, holder)
+    == [("app/out", :contents), ("app/logs", :kind)]
+}
+
+test "what's ignored doesn't count as compared or as written" {
+  copied: Tree = Map.of_pairs([("", entry(:folder)), ("latest", entry(:link))])
+  selection = Selection.new("app", [], ["latest"])
+  chosen = selection.settle(holder, copied, sample_build())
+  expect selection.tally(chosen, copied, sample_build())
+    == Tally { compared: 1, written: ["app/out"] }
+
+  expect Selection.new("app", [], ["latest", "./out"])
+    .settle(holder, copied, sample_build()) fails Problem {
+      message: "the build wrote nothing in its copy of the source but what's left out by --ignore ./out, so there's nothing to compare. Is the source already built?",
+    }
+}
+
+test "an --only path that's wholly ignored is trouble" {
+  path = each(".", "out")
+  var built = sample_build()
+  built["app.deb"] = entry(:file)
+  expect settled(["../app.deb", "out"], built, [path]) fails Problem {
+    message: "the build wrote nothing at out but what's left out by --ignore {path}, so there's nothing to compare. Is the source already built?",
+  }
 }
