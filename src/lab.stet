@@ -31,7 +31,9 @@ type Reference { observed: Observed, built: Built, compared: Outputs, tally: Tal
 // Two files without digests would look the same, whatever was in them.
 spec fn is_hashed(entries: Tree, compared: Outputs) -> Bool {
   every path, entry in entries {
-    if entry.kind == :file and compared.covers(path) { entry.digest is not none }
+    if entry.kind == :file and (compared.covers(path) or compared.names(path)) {
+      entry.digest is not none
+    }
   }
 }
 
@@ -42,6 +44,7 @@ pub type Lab {
   outside: Watch,
   first: Reference? = none,
   builds: Int = 0,
+  hidden: Problem? = none,  // why the run can't pass, even if no build has a difference
 }
 
 pub fn Lab.new(source: Source, scratch: Scratch, plan: Plan) -> Lab {
@@ -98,12 +101,12 @@ pub fn Lab.build(edit self, changes: Changes) -> Trial {
 
   // Each later build is compared with the first, and all that's found is recorded.
   claim if old @first is not none { identical(@first, old @first) }
-  claim before Lab.differences(_, first, built_with, run) {
+  claim before Lab.compare(_, first, built_with, run) {
     identical(some(first), old @first) and built_with == changes and runner.run returned run
   }
 
   claim if succeeds and old @first is not none {
-    any Lab.differences returned found { result.differences == found }
+    any Lab.compare returned found { result.differences == found.differences }
   }
 
   // Two quick builds could both stamp their output with the same second.
@@ -128,21 +131,30 @@ pub fn Lab.build(edit self, changes: Changes) -> Trial {
     var built = @scratch.list_built(changes)
     compared = @plan.selection.settle(@scratch.holder_path(changes), copied, built.entries)
     tally = @plan.selection.tally(compared, copied, built.entries)
-    built.read_digests(path => compared.has(path))
+    built.read_digests(path => compared.needs_digest(path))
     @scratch.keep_as(changes, "first")
     @first = Reference { observed, built, compared, tally }
   }
 
   first = @first else panic("the first build was just recorded")
+  comparison = if is_first { Comparison { differences: [] } } else { @compare(first, changes, run) }
+  if @hidden is none { @hidden = comparison.hidden }
   Trial {
     changes,
     extents: Map.of(Factor.all, factor => (factor, hold.extent(factor, first.observed, observed))),
-    differences: if is_first { [] } else { @differences(first, changes, run) },
+    differences: comparison.differences,
     left_processes: run.left_processes,
   }
 }
 
-fn Lab.differences(self, first: Reference, changes: Changes, run: Run) -> List<Difference> {
+// Call this before a run with no difference is reported.
+pub fn Lab.check_pass(self) {
+  if @hidden is some(problem) { fail problem }
+}
+
+data Comparison { differences: List<Difference>, hidden: Problem? = none }
+
+fn Lab.compare(self, first: Reference, changes: Changes, run: Run) -> Comparison {
   claim before Outputs.compare(compared, was, now, _) {
     identical(compared, first.compared)
       and identical(was, first.built.entries)
@@ -153,19 +165,27 @@ fn Lab.differences(self, first: Reference, changes: Changes, run: Run) -> List<D
 
   claim if succeeds {
     if run.ending != :succeeded {
-      result.size == 1 and result[0].subject == :ending
+      result.differences.size == 1 and result.differences[0].subject == :ending
     } else {
-      any Outputs.compare returned found { is_record_of(result, found) }
+      any Outputs.compare returned found { is_record_of(result.differences, found) }
     }
   }
 
   if run.ending != :succeeded {
-    return [Difference { subject: :ending, detail: describe_failure(run) }]
+    return Comparison {
+      differences: [Difference { subject: :ending, detail: describe_failure(run) }],
+    }
   }
 
   var built = @scratch.list_built(changes)
-  built.read_digests(path => first.compared.has(path))
-  found = first.compared.compare(first.built.entries, built.entries, @scratch.holder_path(changes))
+  built.read_digests(path => first.compared.needs_digest(path))
+  holder = @scratch.holder_path(changes)
+  found = first.compared.compare(first.built.entries, built.entries, holder)
+  if found.is_empty() {
+    hidden = first.compared.hidden_difference(first.built.entries, built.entries, holder)
+    return Comparison { differences: [], hidden }
+  }
+
   var differences = List<Difference>()
   for at, (path, aspect) in found {
     invariant is_record_of(differences, found[..at])
@@ -173,7 +193,7 @@ fn Lab.differences(self, first: Reference, changes: Changes, run: Run) -> List<D
     differences += @explain(first.built, built, path, aspect)
   }
 
-  differences
+  Comparison { differences }
 }
 
 // Nothing that was found is lost, and nothing is made up.

@@ -105,6 +105,14 @@ fn build(edit lab: Lab, path: Str, nodes: Map<Place, Node>) -> (List<Difference>
   )
 }
 
+fn paths_of(differences: [Difference]) -> List<Text> {
+  differences.filter_map(one => if one.subject is :output(at, _) {
+    some(Text(at.path))
+  } else {
+    none
+  })
+}
+
 fn check_only(path: Str, first: Map<Place, Node>, second: Map<Place, Node>) {
   Exec.register("/proc/self/exe", Script { steps: [:sleep(1m)] })
   io.make_folders("/home/app")
@@ -126,12 +134,7 @@ fn check_only(path: Str, first: Map<Place, Node>, second: Map<Place, Node>) {
   expect accepted is not none
   (found, now) = build(edit lab, path, second)
   differences = found else panic("a later build is never trouble")
-  listed = differences.filter_map(one => if one.subject is :output(at, _) {
-    some(Text(at.path))
-  } else {
-    none
-  })
-
+  listed = paths_of(differences)
   expect Set.of(differences.map(one => one.subject)).size == differences.size
 
   // The harm: the path shows something else, and the builds are called the same.
@@ -162,6 +165,65 @@ test "--only compares just what a path leads to, and the links on the way" (
   for path in "dist dist/x latest real ../beside dist/../lib real/sub/../x".words() {
     check_only(path, layout(before), layout(before + between))
   }
+}
+
+// What two builds came to. `has_changed` is about what the --only path leads to.
+data Pair { listed: List<Text>, has_changed: Bool, refusal: Text? }
+
+// Returns none if the first build was trouble. With "" for `only`, everything is chosen.
+fn build_pair(only: Str, to_ignore: [Text], before: Edits, between: Edits) -> Pair? {
+  Exec.register("/proc/self/exe", Script { steps: [:sleep(1m)] })
+  io.make_folders("/home/app")
+  source = Source.open("/home/app")
+  scratch = Scratch.create("/tmp", source, FileTime.of(Clock.now()))
+  job = Job { program: "make", arguments: [], time_limit: 1h }
+  given: List<Text> = if only == "" { [] } else { [only] }
+  plan = Plan { job, selection: Selection.new("app", given, to_ignore), pause: 0s }
+  var lab = Lab.new(source, scratch, plan)
+
+  (accepted, was) = build(edit lab, only, layout(before))
+  if accepted is none { return none }
+  (found, now) = build(edit lab, only, layout(before + between))
+  var refusal: Text? = none
+  lab.check_pass() catch problem { refusal = problem.message }
+  Pair {
+    listed: paths_of(found else panic("a later build is never trouble"))
+      .map(path => plan.selection.display(path)),
+    has_changed: only != "" and was != now,
+    refusal,
+  }
+}
+
+test "--ignore hides just what it names, and never passes a change to what --only leads to" (
+  before: Edits,
+  between: Edits,
+  places: [Place; 2],
+) {
+  // A place that changes is the likeliest to matter. One in TMPDIR is refused before any build.
+  to_ignore = [between.first()?.0 else places[0], places[1]]
+    .filter(place => place != :hop)
+    .map(place => Text(place.path))
+  only = each("", "dist", "dist/x", "latest", "real")
+  whole = build_pair(only, [], before, between) else return
+  expect whole.refusal is none
+
+  pair = build_pair(only, to_ignore, before, between) else {
+    expect only != ""  // The log is never ignored.
+    return
+  }
+
+  expect pair.listed
+    == whole.listed.filter(path => not to_ignore.any(top => "{path}/".starts_with("{top}/")))
+  expect (pair.refusal is not none) == (pair.has_changed and pair.listed.is_empty())
+  if pair.refusal is some(message) {
+    expect to_ignore.any(path => message.starts_with("--ignore {path} "))
+  }
+}
+
+test "an ignored link on the way is trouble only if it comes to lead elsewhere" {
+  (target, is_refused) = each(("COPY/real", false), ("real/sub", true), ("missing/../lib", true))
+  pair = build_pair("dist", ["dist"], [], [(:dist, link_to(target))]) else panic("real is written")
+  expect pair.listed == [] and (pair.refusal is not none) == is_refused
 }
 
 // The rest checks builds that act outside the source, where its links may lead.

@@ -88,7 +88,7 @@ data Answer { text: Text, exit_code: u8 }
 fn investigate(options: Options, source: Source, scratch: Scratch, plan: Plan) -> Answer {
   claim before report.render(_, setup) { setup.rounds == options.rounds }
   claim if succeeds {
-    any findings.outcome returned outcome { result.exit_code == outcome.exit_code }
+    any findings.outcome returned found { result.exit_code == found.exit_code }
   }
 
   var lab = Lab.new(source, scratch, plan), count = 0
@@ -97,6 +97,9 @@ fn investigate(options: Options, source: Source, scratch: Scratch, plan: Plan) -
     io.print_error("build {count}: {report.titles(changes)} changed")
     lab.build(changes)
   })
+
+  outcome = findings.outcome(seen)
+  if outcome != :differs { lab.check_pass() }
 
   setup = report.Setup {
     selection: plan.selection,
@@ -108,7 +111,7 @@ fn investigate(options: Options, source: Source, scratch: Scratch, plan: Plan) -
     arguments: repeat_arguments(options, source, plan.job),
   }
 
-  Answer { text: report.render(seen, setup), exit_code: findings.outcome(seen).exit_code }
+  Answer { text: report.render(seen, setup), exit_code: outcome.exit_code }
 }
 
 // Shows one difference again, and keeps both builds for the user's own tools.
@@ -116,9 +119,10 @@ fn replay(changes: Changes, source: Source, scratch: Scratch, plan: Plan) -> Ans
   var lab = Lab.new(source, scratch, plan)
   _ = lab.build(baseline)
   trial = lab.build(changes)
-  scratch.keep_as(changes, "second")
-
   outcome = findings.replay_outcome(trial)
+  if outcome != :differs { lab.check_pass() }
+
+  scratch.keep_as(changes, "second")
   kept = ["first", "second"].map(name => "{scratch.path}/{name}/{source.name}")
   Answer { text: report.render_replay(trial, plan.selection, kept), exit_code: outcome.exit_code }
 }

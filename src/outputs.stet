@@ -51,14 +51,15 @@ fn Root.has(self, path: Str) -> Bool {
   @links.has(path) or is_below(path, @end)
 }
 
+spec fn Root.covers(self, path: Str) -> Bool { @links.has(path) or @ends_at_or_above(path) }
+
 // The holder itself is ours and not the build's, so it's never compared.
-spec fn Root.covers(self, path: Str) -> Bool {
-  @links.has(path)
-    or if @end == "" {
-      path != ""
-    } else {
-      path.starts_with(@end) and (path.size == @end.size or path[@end.size] == '/')
-    }
+spec fn Root.ends_at_or_above(self, path: Str) -> Bool {
+  if @end == "" {
+    path != ""
+  } else {
+    path.starts_with(@end) and (path.size == @end.size or path[@end.size] == '/')
+  }
 }
 
 // What's compared, by its real paths. Only a build can tell, so this comes from `Selection.settle`.
@@ -72,6 +73,24 @@ pub fn Outputs.has(self, path: Str) -> Bool {
 
 pub spec fn Outputs.covers(self, path: Str) -> Bool {
   (any root in @roots { root.covers(path) }) and not @ignored.covers(path)
+}
+
+// Whether `path` is, or is in, what an --only path leads to. It may be ignored.
+fn Outputs.is_named(self, path: Str) -> Bool {
+  claim result == @names(path)
+
+  @roots.any(root => root.path != "" and is_below(path, root.end))
+}
+
+pub spec fn Outputs.names(self, path: Str) -> Bool {
+  any root in @roots { root.path != "" and root.ends_at_or_above(path) }
+}
+
+// What's named is read even if it's ignored, for `hidden_difference`.
+pub fn Outputs.needs_digest(self, path: Str) -> Bool {
+  claim result == (@covers(path) or @names(path))
+
+  @has(path) or @is_named(path)
 }
 
 // Follows each path in the first build. `built` lists the folder at the absolute path `holder`, and
@@ -228,7 +247,8 @@ pub fn Outputs.compare(self, was: Tree, now: Tree, holder: Str) -> List<(Text, A
     every found in result { not @ignored.covers(found.0) }
   }
 
-  // Two builds are called the same only if each path still ends where it did.
+  // Two builds are called the same only if each path still ends where it did. If anything is
+  // ignored, that's left to `hidden_difference`.
   claim if succeeds and result.is_empty() and @ignored.is_empty() {
     every root in @roots { root.still_leads_to_end(holder, now) }
   }
@@ -293,6 +313,26 @@ fn Root.detour(self, was: Tree, now: Tree, holder: Str) -> (Text, Aspect)? {
 
   if route.links.last_where(link => @links.has(link)) is some(link) { return (link, :target) }
   (route.links.first() else panic("only a link can make a path lead elsewhere"), :kind)
+}
+
+// A run can't pass if what an --only path leads to has differed, even if that's ignored. This is
+// for two builds in which `compare` found nothing, and returns the reason if they can't pass.
+pub fn Outputs.hidden_difference(self, was: Tree, now: Tree, holder: Str) -> Problem? {
+  if @ignored.is_empty() { return none }
+
+  var hidden = (was.keys() + now.keys()).filter(path => {
+    @is_named(path) and not differing_aspects(was.get(path), now.get(path)).is_empty()
+  })
+
+  for root in @roots {
+    route = routes.follow(root.path, holder, now)
+    if route.end != :at(root.end) { hidden += root.links + route.links + [root.end] }
+  }
+
+  if hidden.is_empty() { return none }
+  Problem {
+    message: "{@ignored.options_for(hidden).join(" and ")} can't be obeyed, since the run would pass though what an --only path leads to differed between builds. Nothing else differed. Use --ignore without --only, or give --only paths that don't lead to what's ignored",
+  }
 }
 
 pub table kind_name(kind: FileKind?) -> Str {
