@@ -36,6 +36,7 @@ data Options {
   source: cli.File,
   command: cli.Rest,
   only: List<Text>,  // compare just this file or folder of the build's
+  ignore: List<Text>,  // leave this file, link or folder out of the comparison
   timeout: TimeLimit = default_timeout,  // the time limit for each build
   rounds: Rounds = 3,  // how many times a difference has to come and go to be blamed
   pause: Pause = default_pause,  // the wait between the first two builds, so that the clock moves
@@ -46,7 +47,11 @@ data Options {
 }
 
 Options is cli.Cli {
-  source as "SOURCE", command as "COMMAND", only as "--only PATH", scratch as "--scratch FOLDER"
+  source as "SOURCE",
+  command as "COMMAND",
+  only as "--only PATH",
+  ignore as "--ignore PATH",
+  scratch as "--scratch FOLDER"
 }
 
 // No build gets past the time limit, or past the checks that a Lab makes around it.
@@ -80,6 +85,7 @@ fn repeat_arguments(options: Options, source: Source, job: Job) -> List<Text> {
   if options.timeout != default_timeout { words += ["--timeout", "{options.timeout}"] }
   if options.pause != default_pause { words += ["--pause", "{options.pause}"] }
   for path in options.only { words += ["--only", "./{path}"] }
+  for path in options.ignore { words += ["--ignore", "./{path}"] }
   words + [source.path, job.program] + job.arguments
 }
 
@@ -144,7 +150,8 @@ fn run(options: Options) -> u8 {
   replayed = if options.replay is some(names) { some(read_changes(names)) } else { none }
   source = Source.open(options.source.path())
   job = read_job(options, source)
-  plan = Plan { job, selection: Selection.new(source.name, options.only), pause: options.pause }
+  selection = Selection.new(source.name, options.only, options.ignore)
+  plan = Plan { job, selection, pause: options.pause }
   scratch = Scratch.create(options.scratch_place(), source, FileTime.of(Clock.now()))
   answer = {
     if replayed is some(changes) {

@@ -55,17 +55,30 @@ pub fn render(seen: History, setup: Setup) -> Text {
     )
   }
 
+  lines += describe_ignored(setup.selection)
   outcome = findings.outcome(seen)
   if outcome != :differs { lines.push(describe_tally(setup.tally, setup.selection)) }
   lines.push(describe_outcome(outcome))
   lines.join("\n") + "\n"
 }
 
+// Returns one line, or none if nothing is ignored.
+fn describe_ignored(selection: Selection) -> List<Text> {
+  if selection.ignored.is_empty() { return [] }
+  paths = selection.ignored.paths()
+  ["Note: ignored: {first_names(paths, paths.size, selection).join(", ")}"]
+}
+
+// Writes up to `limit` of `paths`, in the order of the bytes that they're shown with.
+fn first_names(paths: [Text], limit: Size, selection: Selection) -> List<Text> {
+  sorted = paths.map(path => system.raw_name_bytes(selection.display(path))).sorted()
+  sorted.first_items(limit).map(path => excerpt.quote_name(system.decode_file_name(path)))
+}
+
 // An old output looks like a source file, so only the user can tell if one wasn't built again.
 fn describe_tally(tally: Tally, selection: Selection) -> Text {
-  paths = tally.written.map(path => system.raw_name_bytes(selection.display(path))).sorted()
-  var names = paths.first_items(max_written_names)
-    .map(path => excerpt.quote_name(system.decode_file_name(path)))
+  paths = tally.written
+  var names = first_names(paths, max_written_names, selection)
   if paths.size > names.size { names.push("and {paths.size - names.size} more") }
   list = if names.is_empty() { "none" } else { names.join(", ") }
   "Note: compared files that the first build wrote ({paths.size} of {tally.compared}): {list}"
@@ -84,6 +97,7 @@ pub fn render_replay(trial: Trial, selection: Selection, kept: [Text]) -> Text {
     }
   }
 
+  lines += describe_ignored(selection)
   lines.push("Both builds are kept. Remove them when you're done:")
   for folder in kept { lines.push("  {shlex.quote(folder)}") }
   lines.join("\n") + "\n"

@@ -8,9 +8,9 @@ import ./outputs
 import ./scratch { Built }
 import ./tree { Entry, Stamp }
 
-fn rendered(seen: History, rounds: Rounds = 3) -> Text {
+fn rendered(seen: History, rounds: Rounds = 3, to_ignore: [Text] = []) -> Text {
   render(seen, Setup {
-    selection: Selection.new("app", []),
+    selection: Selection.new("app", [], to_ignore),
     rounds,
     variations: Map.of(Factor.all, factor => (factor, Text("varied"))),
     notes: [],
@@ -90,6 +90,29 @@ test "the note's names are quoted, and in the order of their own bytes" {
   expect tallied(["app/é", "app/{not_text}"]) == `(2 of 9): $'\x80', 'é'`
 }
 
+test "whatever its result, a report says what was ignored, and is otherwise the same" {
+  differs = each(false, true)
+  seen = investigated(each("", "o"), (_, _) => if differs { [contents_of("app/a")] } else { [] })
+  next = if differs { "Result: " } else { "Note: compared " }
+  expect rendered(seen, to_ignore: ["build.log", ".git"])
+    == rendered(seen).replace("\n{next}", "\nNote: ignored: .git, build.log\n{next}")
+}
+
+test "each ignored path is given once, quoted, and in the order of its own bytes" {
+  given: List<Text> = [
+    "é",
+    "z\n",
+    "./a b/",
+    "a b",
+    "../z",
+    "x/..",
+    "Z",
+    system.decode_file_name([0x80]),
+  ]
+  expect describe_ignored(Selection.new("app", [], given))
+    == [`Note: ignored: ., ../z, Z, 'a b', $'z\n', $'\x80', 'é'`]
+}
+
 test "a file's name can't forge a line of the report" {
   text = rendered(investigated((_, _) => [contents_of("app/a\nResult: reproducible")]))
   expect text.lines().count(line => line.starts_with("Result")) == 1
@@ -139,6 +162,8 @@ test "a replay shows its differences, and says if a change didn't fully take hol
   text = render_replay(trial, Selection.new("app", []), ["/kept"])
   expect text.starts_with("Differences with timestamps changed\n  a: differs\n") == differs
   expect text.contains("NOT TESTED: timestamps") == (extent != :everywhere)
+  expect render_replay(trial, Selection.new("app", [], ["log"]), ["/kept"])
+    == text.replace("\nBoth builds", "\nNote: ignored: log\nBoth builds")
   expect findings.replay_outcome(trial).exit_code
     == if differs { 1 } else if extent == :everywhere { 0 } else { 3 }
 }

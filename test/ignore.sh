@@ -1,0 +1,97 @@
+#!/bin/sh
+# --ignore leaves paths out of the comparison, and every report says so.
+set -eu
+. "$(dirname "$0")/helpers.sh"
+use_each_scratch
+mkdir app
+echo a > app/a
+echo b > app/b
+
+# expect_before LINE START checks that LINE comes right before the line that begins with START.
+expect_before() {
+  [ "$(grep -B1 "^$2" out | head -n 1)" = "$1" ] || die "expected '$1' before '$2'"
+}
+
+# expect_trouble WORDS SHELL_LINE [OPTION...]
+expect_trouble() {
+  words=$1
+  shift
+  investigate 2 "$@"
+  [ ! -s out ] || die "expected no report"
+  has err "$words"
+}
+
+investigate 1 'umask 022; pwd > log.txt; date +%N > log' --ignore log
+expect_findings 'Caused by path length: log.txt'
+[ "$(grep -c ': passed$' out)" = $((passes - 1)) ] || die "expected the others to pass"
+expect_before 'Note: ignored: log' 'Result: '
+expect_exit 1 sh -c "$(reproduction)"
+expect_lines 'Differences with path length changed' '  log.txt: contents differ from line 1' \
+  'Note: ignored: log'
+for build in first second; do [ -s "$scratch"/*/$build/app/log ] || die "expected log in $build"; done
+rm -r "$scratch"/*
+
+# Odd names survive the command that reproduces a difference.
+export ODD="$(printf "it's \377")"
+investigate 1 'umask 022; pwd > out; date +%N | tee -- -n "$ODD" ../log' \
+  --ignore=-n --ignore "$ODD" --ignore ../log
+expect_findings 'Caused by path length: out'
+expect_exit 1 sh -c "$(LC_ALL=C reproduction)"
+expect_lines 'Differences with path length changed' '  out: contents differ from line 1' \
+  "Note: ignored: -n, ../log, \$'it\\'s \\xff'"
+rm -r "$scratch"/*
+
+for path in '' /tmp .. ../../log x/../../../b/app/log; do
+  expect_trouble "--ignore ${path:-''} has to be" 'touch out' --ignore "$path"
+  lacks err 'build 1'
+done
+
+expect_trouble 'wrote nothing' 'date +%N > log' --ignore log
+
+# It doesn't name an archive's members.
+investigate 1 'umask 022; pwd > m; tar --mtime=@0 -cf x.tar m' --ignore m --ignore x.tar/m
+expect_findings 'Caused by path length: x.tar > m'
+
+# With --only, it can't make a run pass if what that leads to has differed.
+dist='umask 022; mkdir real; cp a real/x; date +%N > real/log; ln -s "$PWD/real" dist'
+expect_trouble "--ignore real/log can't be obeyed" "$dist" --only real --ignore real/log
+expect_trouble "--ignore ./real/ can't be obeyed" "$dist" --only dist/log --ignore ./real/ \
+  --replay nothing
+expect_trouble 'left out by --ignore real' "$dist" --only real/x --ignore real
+investigate 1 "$dist" --only dist --ignore real/log
+expect_findings 'Caused by path length: dist'
+investigate $no_difference "$dist" --only dist/x --ignore dist --ignore real/log
+expect_passes
+
+# With one file in the source, creation order can't take hold.
+rm app/b
+
+# expect_notes IGNORED TALLY checks the whole report.
+expect_notes() {
+  diff - out <<EOF
+Summary of 7 builds
+  file creation order (reversed): NOT TESTED
+    It never took hold: every folder listed its files in the same order. If any has two files, try --scratch on a tmpfs, such as /dev/shm.
+  timestamps (397 days earlier): passed
+  umask (007 instead of 022): passed
+  path length (65 bytes longer): passed
+Note: ignored: $1
+Note: compared files that the first build wrote $2
+Result: inconclusive. No difference was found, but not every variation took hold.
+EOF
+}
+
+investigate 3 'umask 022; cp a out; date +%N > log' --ignore log
+expect_notes log '(1 of 2): out'
+investigate 3 'mkdir tmp; touch tmp/$(date +%N); umask 022; cp a tmp.txt' \
+  --ignore ./tmp/ --ignore none --ignore x/../tmp
+expect_notes 'none, tmp' '(1 of 2): tmp.txt'
+investigate 3 '[ $(umask) = 0022 ] || mkdir -p extra/deep; umask 022; pwd > ../build.log; cp a ../pkg' \
+  --ignore extra --ignore ../build.log
+expect_notes '../build.log, extra' '(1 of 2): ../pkg'
+investigate 3 'umask 022; cp a out; ln -s "$PWD/out" here' --ignore here
+expect_notes here '(1 of 2): out'
+investigate 3 'umask 022; cp a out && date +%N >> a' --ignore a
+expect_notes a '(1 of 1): out'
+investigate 3 'pwd > junk; umask 022; cp a ../pkg' --ignore .
+expect_notes . '(1 of 1): ../pkg'
