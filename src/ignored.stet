@@ -53,6 +53,8 @@ pub spec fn Ignored.covers(self, path: Str) -> Bool {
   }
 }
 
+pub fn Ignored.options(self) -> List<Text> { @spellings.values().map(spelling => option(spelling)) }
+
 // Names the options that leave out any of `paths`, for a message.
 pub fn Ignored.options_for(self, paths: [Text]) -> List<Text> {
   @spellings.keys()

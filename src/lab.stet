@@ -6,6 +6,7 @@ import ./conditions { Changes, Factor, baseline }
 import ./excerpt
 import ./history { Difference, Subject, Trial }
 import ./hold { Observed }
+import ./ignored { Ignored }
 import ./location { Location }
 import ./members
 import ./outputs { Aspect, Outputs, Selection, Tally }
@@ -119,7 +120,7 @@ pub fn Lab.build(edit self, changes: Changes) -> Trial {
   observed = hold.observe(copied, runner.with_umask(mask, () => @scratch.probe_umask()), folder)
   run = runner.with_umask(mask, () => runner.run(@plan.job, folder, @scratch.temp_path()))
   @source.check_untouched()
-  @outside.check()
+  @outside.check() catch Problem(problem) { fail despite(@plan.selection.ignored, problem) }
   @scratch.reclaim(changes)
 
   is_first = @first is none
@@ -144,6 +145,14 @@ pub fn Lab.build(edit self, changes: Changes) -> Trial {
     extents: Map.of(Factor.all, factor => (factor, hold.extent(factor, first.observed, observed))),
     differences: comparison.differences,
     left_processes: run.left_processes,
+  }
+}
+
+// The user may have meant to ignore a watched place, by a link's name or by a path through it.
+fn despite(ignored: Ignored, problem: Problem) -> Problem {
+  if ignored.is_empty() { return problem }
+  Problem {
+    message: "{problem.message}. It's watched in spite of {ignored.options().join(" and ")}",
   }
 }
 

@@ -33,6 +33,12 @@ expect_stopped 1 build build/h "$through_link"
 expect_stopped 1 build build/h "$through_link"
 expect_stopped 0 build build/h "$through_link" --replay path
 
+# Ignoring the link, or a path through it, doesn't stop the watch.
+for path in build build/h ../build log; do
+  expect_stopped 1 build build/h "$through_link" --ignore $path
+  has err "in spite of --ignore $path"
+done
+
 investigate $no_difference "$through_link" --only log
 expect_passes
 investigate 2 "$through_link" --only build
