@@ -8,9 +8,12 @@ import ./tree
 
 // `spellings` has each path once, with a way that the user spelled it.
 pub type Ignored { spellings: Map<Text, Text> }
+  claim not @spellings.has("")  // That would leave out everything.
 
 // The paths in `given` start at the copy's top.
 pub fn Ignored.new(copy_name: Str, given: [Text]) -> Ignored {
+  claim if succeeds { result.is_empty() == given.is_empty() }
+
   var spellings = Map<Text, Text>()
   for spelling in given {
     path = as_spelled(copy_name, spelling) else fail Problem {
@@ -32,7 +35,8 @@ fn as_spelled(copy_name: Str, spelling: Str) -> Text? {
     if name == ".." { _ = try here.pop() } else { here.push(name) }
   }
 
-  if here.is_empty() { none } else { here.join("/") }
+  path = here.join("/")
+  if path.is_empty() { none } else { path }
 }
 
 fn option(spelling: Str) -> Text { "--ignore {excerpt.quote_name(spelling)}" }

@@ -110,6 +110,12 @@ pub fn Lab.build(edit self, changes: Changes) -> Trial {
     any Lab.compare returned found { result.differences == found.differences }
   }
 
+  // A difference that ignoring hid is never forgotten.
+  claim if old @hidden is not none { @hidden is not none }
+  claim if succeeds and old @first is not none {
+    any Lab.compare returned found { found.hidden is none or @hidden is not none }
+  }
+
   // Two quick builds could both stamp their output with the same second.
   if @builds == 1 and tasks.sleep(@plan.pause) is not :woke { fail Interrupted {} }
   @builds += 1
@@ -158,6 +164,8 @@ fn despite(ignored: Ignored, problem: Problem) -> Problem {
 
 // Call this before a run with no difference is reported.
 pub fn Lab.check_pass(self) {
+  claim fails == (@hidden is not none)
+
   if @hidden is some(problem) { fail problem }
 }
 
@@ -178,6 +186,15 @@ fn Lab.compare(self, first: Reference, changes: Changes, run: Run) -> Comparison
     } else {
       any Outputs.compare returned found { is_record_of(result.differences, found) }
     }
+  }
+
+  // Builds that are called the same were also checked for what ignoring may have hidden.
+  claim before Outputs.hidden_difference(compared, was, now, holder) {
+    Outputs.compare(compared, was, now, holder) returned _
+  }
+
+  claim if succeeds and result.differences.is_empty() {
+    any Outputs.hidden_difference returned hidden { result.hidden == hidden }
   }
 
   if run.ending != :succeeded {

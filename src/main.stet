@@ -97,6 +97,8 @@ fn investigate(options: Options, source: Source, scratch: Scratch, plan: Plan) -
     any findings.outcome returned found { result.exit_code == found.exit_code }
   }
 
+  claim if succeeds and result.exit_code != 1 { Lab.check_pass returned _ }
+
   var lab = Lab.new(source, scratch, plan), count = 0
   seen = search.investigate(options.rounds, changes => {
     count += 1
@@ -122,6 +124,8 @@ fn investigate(options: Options, source: Source, scratch: Scratch, plan: Plan) -
 
 // Shows one difference again, and keeps both builds for the user's own tools.
 fn replay(changes: Changes, source: Source, scratch: Scratch, plan: Plan) -> Answer {
+  claim if succeeds and result.exit_code != 1 { Lab.check_pass returned _ }
+
   var lab = Lab.new(source, scratch, plan)
   _ = lab.build(baseline)
   trial = lab.build(changes)

@@ -18,6 +18,7 @@ pub type Selection { copy_name: Text, given: List<Text>, pub readonly ignored: I
 
 pub fn Selection.new(copy_name: Str, given: [Text], to_ignore: [Text] = []) -> Selection {
   claim if succeeds { result.given == given and result.copy_name == copy_name }
+  claim if succeeds { result.ignored.is_empty() == to_ignore.is_empty() }
 
   // Where a later `..` leads depends on the links that the build makes.
   for path in given {
@@ -308,7 +309,7 @@ fn Root.detour(self, was: Tree, now: Tree, holder: Str) -> (Text, Aspect)? {
   if route.end == :at(@end) { return none }
 
   is_reported = (@has(@end) and now.get(@end)?.kind != was.get(@end)?.kind)
-    or @links.any(link => not differing_aspects(was.get(link), now.get(link)).is_empty())
+    or @links.any(link => differs(was.get(link), now.get(link)))
   if is_reported { return none }
 
   if route.links.last_where(link => @links.has(link)) is some(link) { return (link, :target) }
@@ -318,21 +319,56 @@ fn Root.detour(self, was: Tree, now: Tree, holder: Str) -> (Text, Aspect)? {
 // A run can't pass if what an --only path leads to has differed, even if that's ignored. This is
 // for two builds in which `compare` found nothing, and returns the reason if they can't pass.
 pub fn Outputs.hidden_difference(self, was: Tree, now: Tree, holder: Str) -> Problem? {
-  if @ignored.is_empty() { return none }
+  claim if @ignored.is_empty() { succeeds and result is none }
 
-  var hidden = (was.keys() + now.keys()).filter(path => {
-    @is_named(path) and not differing_aspects(was.get(path), now.get(path)).is_empty()
-  })
+  // Otherwise they pass exactly when each path still ends where it did, and nothing there differs.
+  claim if succeeds and result is none and not @ignored.is_empty() {
+    (every root in @roots { root.still_leads_to_end(holder, now) })
+      and every path: Text { not @differs_at_end(was, now, path) }
+  }
+
+  claim if succeeds and result is not none {
+    (any path: Text { @differs_at_end(was, now, path) })
+      or any root in @roots { root.leads_elsewhere() }
+  }
+
+  if @ignored.is_empty() { return none }
 
   for root in @roots {
     route = routes.follow(root.path, holder, now)
-    if route.end != :at(root.end) { hidden += root.links + route.links + [root.end] }
+    if route.end != :at(root.end) { return @cannot_ignore(root.links + route.links + [root.end]) }
   }
 
-  if hidden.is_empty() { return none }
+  differing = @differing_at_ends(was, now)
+  if differing.is_empty() { none } else { @cannot_ignore(differing) }
+}
+
+fn Outputs.differing_at_ends(self, was: Tree, now: Tree) -> List<Text> {
+  claim every path: Text { result.has(path) == @differs_at_end(was, now, path) }
+
+  (was.keys() + now.keys()).filter(
+    path => @is_named(path) and differs(was.get(path), now.get(path))
+  )
+}
+
+fn differs(was: read Entry?, now: read Entry?) -> Bool {
+  claim result == any aspect: Aspect { differs_in(aspect, was, now) }
+
+  not differing_aspects(was, now).is_empty()
+}
+
+fn Outputs.cannot_ignore(self, paths: [Text]) -> Problem {
   Problem {
-    message: "{@ignored.options_for(hidden).join(" and ")} can't be obeyed, since the run would pass though what an --only path leads to differed between builds. Nothing else differed. Use --ignore without --only, or give --only paths that don't lead to what's ignored",
+    message: "{@ignored.options_for(paths).join(" and ")} can't be obeyed, since the run would pass though what an --only path leads to differed between builds. Nothing else differed. Use --ignore without --only, or give --only paths that don't lead to what's ignored",
   }
+}
+
+spec fn Outputs.differs_at_end(self, was: Tree, now: Tree, path: Str) -> Bool {
+  @names(path) and any aspect: Aspect { differs_in(aspect, was.get(path), now.get(path)) }
+}
+
+spec fn Root.leads_elsewhere(self) -> Bool {
+  any routes.follow(path, _, _) returned route { path == @path and route.end != :at(@end) }
 }
 
 pub table kind_name(kind: FileKind?) -> Str {

@@ -29,6 +29,8 @@ pub data Setup {
 }
 
 pub fn render(seen: History, setup: Setup) -> Text {
+  claim setup.selection.ignored.is_empty() or result.contains("Note: ignored: ")
+
   groups = findings.group(seen, setup.rounds)
   var lines = List<Text>()
   for verdict in groups.keys().sorted_by(verdict => Int(verdict.label)) {
@@ -86,6 +88,8 @@ fn describe_tally(tally: Tally, selection: Selection) -> Text {
 
 // `kept` has the folders of the two builds.
 pub fn render_replay(trial: Trial, selection: Selection, kept: [Text]) -> Text {
+  claim selection.ignored.is_empty() or result.contains("Note: ignored: ")
+
   found = if trial.differences.is_empty() { "No difference" } else { "Differences" }
   var lines: List<Text> = ["{found} with {titles(trial.changes)} changed"]
   details = Map.of(trial.differences, one => (copy one.subject, copy one.detail))
