@@ -1,0 +1,79 @@
+#!/usr/bin/env python3
+# Whatever the terminal does to whydiffer's job, a build is stopped at its time limit and no sooner.
+import contextlib, os, pty, signal, time
+from pathlib import Path
+
+os.mkdir("app")
+Path("app/a").touch()
+started, code = (Path(name).absolute() for name in ["started", "code"])
+os.environ.update(STARTED=str(started), TMPDIR=os.getcwd(), HISTFILE="", PS1="ready> ", TERM="dumb")
+
+
+class Shell:
+    """An interactive bash, on a terminal of its own."""
+
+    def __enter__(self):
+        for path in [started, code]:
+            path.write_text("")
+        self.screen = b""
+        self.pid, self.terminal = pty.fork()
+        if self.pid == 0:
+            for name in "SIGHUP SIGINT SIGPIPE SIGTSTP SIGTTIN SIGTTOU".split():
+                signal.signal(getattr(signal, name), signal.SIG_DFL)
+            os.execvp("bash", ["bash", "--norc", "--noediting", "-i"])
+        os.set_blocking(self.terminal, False)
+        self.wait_for_text("ready> ")
+        return self
+
+    def __exit__(self, *_):
+        os.close(self.terminal)
+        os.waitpid(self.pid, 0)
+
+    def type(self, keys):
+        os.write(self.terminal, keys.encode())
+
+    def wait_until(self, is_done, what):
+        deadline = time.monotonic() + 15
+        while not is_done():
+            assert time.monotonic() < deadline, f"gave up waiting for {what}: {self.screen}"
+            with contextlib.suppress(BlockingIOError):
+                self.screen += os.read(self.terminal, 4096)
+            time.sleep(0.01)
+
+    def wait_for_text(self, text):
+        self.wait_until(lambda: text.encode() in self.screen, text)
+
+    def wait_for_build(self):
+        """Returns a path that exists for as long as the first build does."""
+        self.wait_until(started.read_text, "the first build")
+        return Path("/proc", started.read_text().split()[0])
+
+
+def replay(line):
+    """Returns a shell command that replays `line`, and writes the exit code to a file."""
+    build = f"""sh -c 'touch o; echo $$ >> "$STARTED"; {line}'"""
+    return f'{{ "$PROGRAM" --pause 0s --timeout 2s --replay nothing app {build}; echo $? > code; }}'
+
+
+# In each of these, the job uses the terminal from the background, and all of it is suspended.
+# Setting the modes is what a pager does when it's continued.
+PAGER = "{ until [ -e continued ]; do sleep 0.1; done; stty sane < /dev/tty; cat; }"
+PROMPT = "{ until [ -s started ]; do sleep 0.1; done; read x < /dev/tty; cat; }"
+slow = replay("exec sleep 30")
+for script, command, steps in [
+    (f"{slow} 2>&1 | {PAGER}", "sh check.sh", ["\x1a", "bg; touch continued\n"]),
+    (slow, "stty tostop; sh check.sh", ["\x1a"]),
+    (f"{slow} & read x; wait", "sh check.sh", ["\x1a", "bg\n"]),
+    (f"{slow} | {PROMPT}", "sh check.sh &", []),
+]:
+    Path("check.sh").write_text(script)
+    with Shell() as shell:
+        shell.type(f"{command}\n")
+        build = shell.wait_for_build()
+        for keys in steps:
+            shell.type(keys)
+            shell.wait_for_text("Stopped")
+        shell.wait_until(lambda: not build.exists(), f"the build to be stopped in {script}")
+        shell.type("fg\nanswer\n")
+        shell.wait_for_text("the first build ran out of time")
+        shell.wait_until(lambda: code.read_text() == "2\n", "exit code 2")
