@@ -77,3 +77,26 @@ for script, command, steps in [
         shell.type("fg\nanswer\n")
         shell.wait_for_text("the first build ran out of time")
         shell.wait_until(lambda: code.read_text() == "2\n", "exit code 2")
+
+# These are all the signals that a terminal can suspend a job with. While it stays that way, a slow
+# build ends as it would have, with all that it started, and a quick one isn't taken for a slow one.
+DAEMON = 'setsid sleep 30 & echo $! >> "$STARTED"'
+for name in ["SIGTSTP", "SIGTTIN", "SIGTTOU"]:
+    for line, words, exit_code in [
+        (f'trap "" TERM; {DAEMON}; exec sleep 30', "the first build ran out of time", 2),
+        (f"{DAEMON}; sleep 0.3", "No difference with nothing changed", 0),
+    ]:
+        Path("check.sh").write_text(replay(line))
+        with Shell() as shell:
+            shell.type("sh check.sh\n")
+            shell.wait_for_build()
+            began = time.monotonic()
+            os.killpg(os.tcgetpgrp(shell.terminal), getattr(signal, name))
+            shell.wait_for_text("Stopped")
+            time.sleep(2.2)
+            processes = [Path("/proc", pid) for pid in started.read_text().split()]
+            shell.wait_until(lambda: not any(map(Path.exists, processes)), f"the end after {name}")
+            assert time.monotonic() - began < 6, f"{line}: it was stopped late after {name}"
+            shell.type("fg\n")
+            shell.wait_for_text(words)
+            shell.wait_until(lambda: code.read_text() == f"{exit_code}\n", f"exit code {exit_code}")
