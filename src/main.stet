@@ -1,10 +1,11 @@
 // whydiffer [OPTIONS] SOURCE COMMAND...
 import cli
+import exec { Exec }
 import io
 import sockets { Signals }
 import system { FileTime }
 import tasks
-import unix { Process }
+import unix { Process, ProcessControl }
 import ./blame { Rounds }
 import ./conditions { Changes, Factor, baseline }
 import ./findings
@@ -151,6 +152,15 @@ fn clean_up(scratch: Scratch) {
 }
 
 fn run(options: Options) -> u8 {
+  // This process may have had children before it became whydiffer. So it only stops or waits for a
+  // process through the handle that it got by starting it.
+  claim never uses Exec.adopt_orphans
+  claim never uses Exec.signal_adopted
+  claim never uses Exec.take_adopted
+  claim never uses Exec.reap
+  claim never uses ProcessControl.signal
+  claim never uses ProcessControl.wait_for_exit
+
   replayed = if options.replay is some(names) { some(read_changes(names)) } else { none }
   source = Source.open(options.source.path())
   job = read_job(options, source)

@@ -44,3 +44,13 @@ daemon='for pid in $(cat "$PIDS"); do ! kill -0 $pid || exit 9; done
   setsid sleep 60 & echo $! >> "$PIDS"; umask 022; touch o'
 beside 'sh job.sh &' $no_difference "$daemon"
 has out 'processes were left running by 7 builds'
+
+# The same goes for what those processes start, however the build ends. Each of these jobs loses
+# its parent while the first build runs.
+for start in '' setsid; do
+  orphan="(for _ in \$(seq 300); do [ -s pids ] || sleep 0.1; done; $start sh job.sh &) &"
+  beside "$orphan" 0 "$daemon; sleep 0.3" --replay nothing
+  beside "$orphan" 2 "$daemon; sleep 0.3; exit 1"
+  beside "$orphan" 2 "$daemon; sleep 60" --timeout 1s
+  beside "$orphan" 2 "$daemon; sleep 0.3; kill -9 \$PPID; sleep 60" --timeout 3s
+done
