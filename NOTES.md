@@ -13,12 +13,13 @@
 7. A difference that whydiffer's own way of starting my command would make is never reported as my build's.
 8. A run is never called reproducible if the file or folder that an `--only` path leads to differed between its builds.
 9. Without `--only`, a run never passes if a build changed a watched place outside the source.
-10. Ctrl-Z never lets a build run past its time limit.
+10. No build runs past its time limit, whatever the terminal does.
 11. Looking inside never changes whether two builds differ. Archives whose bytes differ never pass, and identical ones never differ.
 12. A member that varies on its own is never blamed, and doesn't hide another member's cause.
 13. No archive, however damaged or hostile, makes whydiffer crash, hang, or write outside its scratch folder.
 14. Ignoring `tmp` never hides a difference in `tmp.txt`, or anywhere else that I didn't ask it to.
 15. A report that ignored something always says so.
+16. whydiffer never stops a process that neither it nor one of its builds started.
 
 ## Other rules that a user would notice
 - "Timestamps" are the modification times of the source's files, and not the clock. An output that holds the time of its build is reported as varying on its own, if the time shows a change during the run.
@@ -57,6 +58,7 @@
 - A longer path is also a different path, so an output that holds its build path is blamed on path length.
 - Each build gets an empty TMPDIR, no input, no OLDPWD and none of the files that were open when the program started. Nor does it get variables whose names begin with STET_, which Stet holds back. It shares HOME and the other variables, so a cache such as ccache's can hide a difference.
 - A build's leftover processes are killed as soon as its command ends. At the time limit they get SIGTERM, and SIGKILL a second later.
+- Each build is watched by a process named whydiffer-keeper. If anything kills that, the build is stopped and the run is trouble.
 - In a copy, a link that would lead back to the source leads into the copy, and a relative link that climbs out keeps its destination. Pipes, sockets and devices are left out. The report notes each of these. Hard links become separate files, and sparse files take up their full size.
 - A run is refused if the scratch folder is in the source, if the command has an absolute path that reaches the source, or if a link in the source leads to a folder above it.
 - A path in the command is followed through links, and may be joined to a one-letter option, as in `-C/src`. One that only a shell would put together, such as `~/src` or `$SRC`, isn't seen.

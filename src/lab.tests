@@ -1,5 +1,5 @@
 // Builds that leave drawn files and links, with the disk itself to say where each path leads.
-import exec { FakeExec, FakeStreams, Script, Scripts }
+import exec { FakeExec, FakeStreams, Scripts }
 import file_details
 import io
 import system { Disks, FakeDisk, FileTime, any_path }
@@ -114,7 +114,7 @@ fn paths_of(differences: [Difference]) -> List<Text> {
 }
 
 fn check_only(path: Str, first: Map<Place, Node>, second: Map<Place, Node>) {
-  Exec.register("/proc/self/exe", Script { steps: [:sleep(1m)] })
+  Exec.register("/proc/self/exe", runner.keeper_taking(1m))
   io.make_folders("/home/app")
   source = Source.open("/home/app")
   scratch = Scratch.create("/tmp", source, FileTime.of(Clock.now()))
@@ -172,7 +172,7 @@ data Pair { listed: List<Text>, has_changed: Bool, refusal: Text? }
 
 // Returns none if the first build was trouble. With "" for `only`, everything is chosen.
 fn build_pair(only: Str, to_ignore: [Text], before: Edits, between: Edits) -> Pair? {
-  Exec.register("/proc/self/exe", Script { steps: [:sleep(1m)] })
+  Exec.register("/proc/self/exe", runner.keeper_taking(1m))
   io.make_folders("/home/app")
   source = Source.open("/home/app")
   scratch = Scratch.create("/tmp", source, FileTime.of(Clock.now()))
@@ -296,7 +296,7 @@ test "a build is trouble exactly when it changes a place that a link leads out t
     expect FileControl.any_link_in(words[Int(choices[at]) % words.size], app.handle, link) == :done
   }
 
-  Exec.register("/proc/self/exe", Script { steps: [:sleep(1m)] })
+  Exec.register("/proc/self/exe", runner.keeper_taking(1m))
   source = Source.open("/home/app")
   scratch = Scratch.create("/tmp", source, FileTime.of(Clock.now()))
   job = Job { program: "make", arguments: [], time_limit: 1h }

@@ -56,7 +56,7 @@ Options is cli.Cli {
 }
 
 // No build gets past the time limit, or past the checks that a Lab makes around it.
-claim never uses programs except [runner.run, runner.launch]
+claim never uses programs except [runner.run, runner.keep, runner.launch]
 claim never uses runner.run except [Lab.build]
 
 fn read_job(options: Options, source: Source) -> Job {
@@ -196,6 +196,7 @@ fn run_or_explain(options: Options) -> u8 {
 }
 
 fn main() -> u8 {
+  if runner.is_keeper() { return runner.keep() }
   if runner.is_launcher() { return runner.launch() }
 
   options = cli.read<Options>("whydiffer") catch e { return cli.report(e) }

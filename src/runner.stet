@@ -1,9 +1,17 @@
 // Runs the build command once, within its time limit, and leaves none of its processes behind.
 //
+// Both are the job of a *keeper*, which is this program under another name, started afresh for each
+// build. Our own process can't do it. The terminal can suspend us with signals that Stet can't
+// catch, and we may have been given children that no build started. A keeper is outside the
+// terminal's job, and all that's below it is the build's.
+//
 // When Stet starts a program in another folder, it makes a relative path such as ./build.sh
-// absolute, and a script would see the copy's path in its $0. So we start a *launcher* there, which
-// is this program under another name, and that replaces itself with the command as it was typed.
+// absolute, and a script would see the copy's path in its $0. So the keeper starts a *launcher*,
+// which is this program too, and that replaces itself with the command as it was typed.
 import exec { Exec }
+import io
+import json { Json }
+import sockets
 import system
 import unix { FileInfo, Process, ProcessControl }
 import ./problem { Problem }
@@ -11,6 +19,7 @@ import ./problem { Problem }
 // How much of the end of a build's output is kept, to show why it failed.
 const log_tail_bytes = 2000
 
+const keeper_name = "whydiffer-keeper"
 const launcher_name = "whydiffer-launcher"
 
 // A launcher that can't start the command prints this, and then the words that follow the command's
@@ -42,6 +51,11 @@ pub fn Ending.describe(self) -> Text {
 
 pub data Run { ending: Ending, log_tail: List<u8>, left_processes: Bool }
 
+// What a keeper prints as it ends.
+type Reply = ran(Run) | trouble(Text)
+
+Reply is Json
+
 // The user asked us to stop.
 pub data Interrupted {}
 
@@ -61,6 +75,57 @@ pub fn with_umask<T: Owned, E>(mask: Int, f: fn() -> T fails E) -> T {
 
 // `folder` and `temp` are absolute paths.
 pub fn run(job: Job, folder: Str, temp: Str) -> Run {
+  start = exec.Start {
+    folder: system.any_path(folder),
+    group: :tree(0s),
+    env: [exec.Variable { name: "TMPDIR", value: temp }],
+    settings: [exec.unset("OLDPWD")],  // It may name the source.
+    argv0: keeper_name,
+  }
+
+  // A time limit here would also count the time for which we're suspended.
+  outcome = exec.run(exec.any_program("/proc/self/exe", job.words()), start) catch e { e.result }
+  ending = ending_of(job.program, outcome.status)
+  if ending is :not_started(_) { return Run { ending, log_tail: [], left_processes: false } }
+
+  reply = json.try_decode<Reply>(outcome.unchecked_output.utf8_lossy())
+    else fail Problem { message: "the process that keeps a build's time limit {ending.describe()}" }
+
+  match reply {
+    :ran(ran) => ran
+    :trouble(message) => fail Problem { message }
+  }
+}
+
+// Returns a keeper's arguments.
+fn Job.words(self) -> List<Text> { ["{@time_limit.micros()}", @program] + @arguments }
+
+fn Job.from_words(words: [Text]) -> Job? {
+  [micros, program, ..] = words else return none
+  time_limit = try Duration.checked_from_micros(try micros.to_int())
+  Job { program, arguments: words[2..], time_limit }
+}
+
+pub fn is_keeper() -> Bool { is_named(keeper_name) }
+
+// Runs the job in this program's arguments, and prints a Reply. Returns an exit code.
+pub fn keep() -> u8 {
+  job = Job.from_words(own_words()) else panic("a keeper is started with a job")
+
+  // When a run is interrupted, its whole tree gets SIGTERM. If that ended us, the build would lose
+  // its second to clean up.
+  reply = sockets.ignore_signals([:term], () => Reply.ran(supervise(job))) catch e {
+    match e {
+      Problem(problem) => Reply.trouble(problem.message)
+      Interrupted(_) => panic("nothing cancels a keeper's task")
+    }
+  }
+
+  io.write_stdout(json.encode(reply)) catch _ { return 1 }
+  0
+}
+
+fn supervise(job: Job) -> Run {
   claim before exec.run_streaming(_, _, timeout, _, _, _) { timeout == job.time_limit }
   claim if succeeds { exec.stop_adopted returned _ }
 
@@ -79,15 +144,7 @@ pub fn run(job: Job, folder: Str, temp: Str) -> Run {
     fail Problem { message: "can't keep track of a build's processes: {reason}" }
   }
 
-  start = exec.Start {
-    folder: system.any_path(folder),
-    error: :same_as_output,
-    group: :tree(0s),
-    env: [exec.Variable { name: "TMPDIR", value: temp }],
-    settings: [exec.unset("OLDPWD")],  // It may name the source.
-    argv0: launcher_name,
-  }
-
+  start = exec.Start { error: :same_as_output, group: :tree(0s), argv0: launcher_name }
   var log_tail = List<u8>()
   command = exec.any_program("/proc/self/exe", [job.program] + job.arguments)
   outcome = exec.run_streaming(command, start, timeout: job.time_limit, on_output: piece => {
@@ -126,13 +183,15 @@ fn ending_of(program: Str, status: exec.ExitStatus) -> Ending {
   }
 }
 
-pub fn is_launcher() -> Bool {
-  Process.program_name() is :ok(name) and name == launcher_name
-}
+fn is_named(role: Str) -> Bool { Process.program_name() is :ok(name) and name == role }
+
+fn own_words() -> List<Text> { Env.args().map(word => Text(word[..])) }
+
+pub fn is_launcher() -> Bool { is_named(launcher_name) }
 
 // Replaces this program with the command in its arguments. Returns an exit code if it can't.
 pub fn launch() -> u8 {
-  words = Env.args().map(word => Text(word[..]))
+  words = own_words()
   [program, ..] = words else panic("a launcher is started with a command")
   reason = exec.replace(exec.any_program(program, words[1..]))
 

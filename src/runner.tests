@@ -2,9 +2,17 @@ import exec { FakeExec, FakeStreams, Script, Scripts }
 
 with Exec, Scripts = FakeExec.new(), Net = FakeStreams.new()
 
+const make = Job { program: "make", arguments: ["-j4"], time_limit: 1m }
+
 fn run_make(script: Script) -> Run {
   Exec.register("/proc/self/exe", script)
-  run(Job { program: "make", arguments: ["-j4"], time_limit: 1m }, "/scratch/app", "/scratch/tmp")
+  supervise(make)
+}
+
+// A keeper whose build succeeds after `time`.
+pub fn keeper_taking(time: Duration) -> Script {
+  ran = Run { ending: :succeeded, log_tail: [], left_processes: false }
+  Script { steps: [:sleep(time), :stdout(json.encode(Reply.ran(ran)))] }
 }
 
 test "tells how a build ended" {
@@ -35,4 +43,25 @@ test "stops a process that escaped the build's tree" {
   Exec.orphans = [exec.Orphan { pid: 77, is_running: true, ignores_signals: true }]
   _ = run_make(Script {})
   expect not Exec.orphans.any(orphan => orphan.is_running)
+}
+
+fn run_with_keeper(script: Script) -> Run {
+  Exec.register("/proc/self/exe", script)
+  run(make, "/scratch/app", "/scratch/tmp")
+}
+
+test "the keeper is given the job, and its reply counts however late it's read" {
+  expect run_with_keeper(keeper_taking(1h)).ending == :succeeded
+  expect Job.from_words(Exec.calls[0][1..]) == make
+}
+
+test "a keeper's trouble is passed on" {
+  reply = json.encode(Reply.trouble("can't stop them"))
+  expect run_with_keeper(Script { steps: [:stdout(reply)] }) fails Problem {
+    message: "can't stop them",
+  }
+}
+
+test "a keeper that ends with no reply is trouble, and not the build's failure" {
+  expect run_with_keeper(Script { code: each(0, 101) }) fails Problem { .. }
 }

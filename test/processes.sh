@@ -45,7 +45,13 @@ expect_all_stopped
 investigate 2 'sh litter.sh; echo $$ >> "$PIDS"; kill -9 $PPID; exec sleep 60' --timeout 3s
 expect_all_stopped
 
-# Nor does it get past the limit by pausing that process or itself, or by closing its output.
+# And one that kills the keeper above that too.
+investigate 2 'sh litter.sh; echo $$ >> "$PIDS"
+  kill -9 $(cut -d " " -f 4 /proc/$PPID/stat) $PPID; exec sleep 60' --timeout 3s
+has err "the process that keeps a build's time limit was killed by signal 9"
+expect_all_stopped
+
+# Nor does it get past the limit by pausing its parent or itself, or by closing its output.
 for trick in 'kill -STOP $PPID' 'kill -STOP $$' 'exec >&- 2>&-'; do
   started=$(date +%s)
   investigate 2 "echo \$\$ >> \"\$PIDS\"; $trick; exec sleep 60" --timeout 1s
@@ -58,8 +64,9 @@ done
 investigate 2 'yes' --timeout 1s
 has err 'ran out of time'
 
-# A signal stops the build and removes the copies.
-"$PROGRAM" --scratch "$scratch" app sh -c 'sh litter.sh; touch "$PIDS.ready"; sleep 60' > out 2> err &
+# A signal stops the build, which has a moment to clean up, and removes the copies.
+"$PROGRAM" --scratch "$scratch" app sh -c 'clean() { sleep 0.1; touch "$PIDS.cleaned"; }
+  trap clean TERM; sh litter.sh; touch "$PIDS.ready"; sleep 60' > out 2> err &
 program=$!
 for _ in $(seq 300); do [ -e pids.ready ] || sleep 0.1; done
 kill -TERM $program
@@ -67,6 +74,7 @@ code=0
 wait $program || code=$?
 [ $code = 143 ] || die "expected to end by SIGTERM, but got $code"
 [ -z "$(ls -A "$scratch")" ] || die "copies were left after a signal"
+[ -e pids.cleaned ] || die "the build had no time to clean up"
 expect_all_stopped
 
 # Ctrl-Z doesn't suspend the run, so the time limit is kept with no SIGCONT. In case it does,
