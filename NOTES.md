@@ -61,6 +61,8 @@
 - Each build is watched by a process named whydiffer-keeper. If anything kills that, the build is stopped and the run is trouble.
 - In a copy, a link that would lead back to the source leads into the copy, and a relative link that climbs out keeps its destination. Pipes, sockets and devices are left out. The report notes each of these. Hard links become separate files, and sparse files take up their full size.
 - A run is refused if the scratch folder is in the source, if the command has an absolute path that reaches the source, or if a link in the source leads to a folder above it.
+- An entry of PATH, or a command found through one, that ends at one of the source's own links counts as leading into the source, wherever that link goes.
+- In deciding which entry of PATH has the command, a relative one with `..` is passed over, unless it only comes back in by the source's name, as `../app/bin` does. So a link into the source in a later entry is still refused.
 - A path in the command is followed through links, and may be joined to a one-letter option, as in `-C/src`. One that only a shell would put together, such as `~/src` or `$SRC`, isn't seen.
 - A scratch folder that's named by a link in /tmp is refused if the link leads out of /tmp.
 - A name or a link target with a control character, or a byte that isn't text, is shown as bash would read it, as in `$'caf\xe9'`.

@@ -75,6 +75,12 @@ fn read_job(options: Options, source: Source) -> Job {
     }
   }
 
+  if source.entry_leading_back(Env.get("PATH") else "", program) is some(entry) {
+    fail Problem {
+      message: "PATH has {entry}, which would lead the build back to the source. It runs in a copy, so use a relative entry, such as bin",
+    }
+  }
+
   Job { program, arguments: words[1..], time_limit: options.timeout }
 }
 

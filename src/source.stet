@@ -2,6 +2,7 @@
 import file_details
 import io
 import system
+import unix { FileInfo }
 import ./links
 import ./problem { Problem }
 import ./tree { Tree }
@@ -131,7 +132,7 @@ fn Source.is_named_first_in(self, text: Str) -> Bool {
     next = text.get(end)
     if next is some(byte) and continues_name(byte) { continue }
     path = text[..end]
-    if links.leads_into(@path, path, link => link_target(@path, @entries, link)) { return true }
+    if @is_reached_by(path) { return true }
     if next == '/' and not io.exists(system.any_path(path)) { return false }
   }
 
@@ -140,4 +141,43 @@ fn Source.is_named_first_in(self, text: Str) -> Bool {
 
 fn continues_name(byte: u8) -> Bool {
   byte.is_letter() or byte.is_digit() or byte is '.' | '-' | '_' | 128..=255
+}
+
+fn Source.is_reached_by(self, absolute: Str) -> Bool {
+  links.leads_into(@path, absolute, link => link_target(@path, @entries, link))
+}
+
+// Returns an absolute entry of `search`, a value of PATH, that leads into the source, or in which a
+// build would find `program` as a link that does.
+pub fn Source.entry_leading_back(self, search: Str, program: Str) -> Text? {
+  claim never uses files except [files.read]
+
+  var is_looking = not program.has('/')
+  for entry in search.split(':') {
+    if entry.starts_with("/") {
+      if @is_reached_by(entry) { return entry }
+      if is_looking and is_runnable("{entry}/{program}") {
+        if @is_reached_by("{entry}/{program}") { return entry }
+        is_looking = false
+      }
+    } else if @is_same_from_copy(entry) and is_runnable("{@path}/{entry}/{program}") {
+      is_looking = false
+    }
+  }
+
+  none
+}
+
+// A copy has the source's name, but none of what's around it.
+fn Source.is_same_from_copy(self, relative: Str) -> Bool {
+  names = links.names(relative)
+  rest = if names.get(0) == ".." and names.get(1) == @name { names[2..] } else { names[..] }
+  not rest.has("..")
+}
+
+// As in a shell, a file is passed over if it can't be looked at, whatever the reason.
+fn is_runnable(path: Str) -> Bool {
+  place = system.any_path(path)
+  found = io.stat(place) catch _ { return false }
+  found?.kind == :file and FileInfo.check_access(place, :execute) == :done
 }

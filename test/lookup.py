@@ -40,7 +40,7 @@ def run(search, *words, folder="."):
 
 for pair in itertools.permutations(ENTRIES, 2):
     search = ":".join(pair)
-    is_found = run(search, "tool", folder="by-hand/app").returncode == 0
+    is_found = run(search, "/bin/sh", "-c", "tool", folder="by-hand/app").returncode == 0
     is_original = is_found and is_in_source(Path("by-hand/app/o").read_text().strip())
     options = "--scratch . --pause 0s --replay nothing app tool".split()
     got = run(search, os.environ["PROGRAM"], *options)
