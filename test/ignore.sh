@@ -48,6 +48,14 @@ done
 
 expect_trouble 'wrote nothing' 'date +%N > log' --ignore log
 
+# The folders above an ignored path don't count as written, but they're still compared.
+logs='mkdir logs; date +%N > logs/x'
+expect_trouble 'wrote nothing' "umask 022; $logs" --ignore logs/x
+expect_trouble 'wrote nothing at dist' \
+  'umask 022; mkdir -p dist/logs; echo ok > dist/logs/x; cp a out' --only dist --ignore dist/logs/x
+investigate 1 "$logs; umask 022; cp a out" --ignore logs/x
+expect_findings 'Caused by umask: logs'
+
 # It doesn't name an archive's members.
 investigate 1 'umask 022; pwd > m; tar --mtime=@0 -cf x.tar m' --ignore m --ignore x.tar/m
 expect_findings 'Caused by path length: x.tar > m'
@@ -95,3 +103,7 @@ investigate 3 'umask 022; cp a out && date +%N >> a' --ignore a
 expect_notes a '(1 of 1): out'
 investigate 3 'pwd > junk; umask 022; cp a ../pkg' --ignore .
 expect_notes . '(1 of 1): ../pkg'
+investigate 3 "umask 022; $logs; cp a logs/out" --ignore logs/x
+expect_notes logs/x '(1 of 2): logs/out'
+investigate 3 "umask 022; $logs; mkdir log" --ignore logs/x
+expect_notes logs/x '(0 of 1): none'
