@@ -57,6 +57,12 @@ pub spec fn Ignored.covers(self, path: Str) -> Bool {
   }
 }
 
+pub spec fn Ignored.lies_in(self, folder: Str) -> Bool {
+  any top, _ in @spellings {
+    top.starts_with(folder) and top.size > folder.size and top[folder.size] == '/'
+  }
+}
+
 pub fn Ignored.options(self) -> List<Text> { @spellings.values().map(spelling => option(spelling)) }
 
 // Names the options that leave out any of `paths`, for a message.

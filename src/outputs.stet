@@ -105,6 +105,11 @@ pub fn Selection.settle(self, holder: Str, copied: Tree, built: Tree) -> Outputs
 
   claim if succeeds { identical(result.ignored, @ignored) }
 
+  // At each chosen path, the build wrote more than ignored paths and the folders above them.
+  claim if succeeds {
+    not result.roots.is_empty() and every root in result.roots { @has_output(root, copied, built) }
+  }
+
   // Each path has a root, with the links and the end that following it found.
   claim if succeeds and not @given.is_empty() {
     result.roots.size == @given.size and every at, root in result.roots {
@@ -116,6 +121,15 @@ pub fn Selection.settle(self, holder: Str, copied: Tree, built: Tree) -> Outputs
   if roots.is_empty() { roots.push(Root { path: "", links: [], end: "" }) }
   for root in roots { @check_written(root, copied, built) }
   Outputs { roots, ignored: @ignored }
+}
+
+spec fn Selection.has_output(self, root: Root, copied: Tree, built: Tree) -> Bool {
+  any path, entry in built {
+    root.covers(path)
+      and @was_written(copied, path, entry)
+      and not @ignored.covers(path)
+      and not (entry.kind == :folder and @ignored.lies_in(path))
+  }
 }
 
 spec fn Root.was_followed(self, holder: Str, built: Tree) -> Bool {
@@ -145,6 +159,8 @@ fn Selection.find_root(self, given: Str, holder: Str, built: Tree) -> Root {
 // Comparing files that the build never wrote would pass whatever the build did, so each root needs
 // something in it that's new since `copied` was listed.
 fn Selection.check_written(self, root: Root, copied: Tree, built: Tree) {
+  claim succeeds == @has_output(root, copied, built)
+
   var left_out = List<Text>()
   for path, entry in built {
     if not root.has(path) or not @was_written(copied, path, entry) { continue }
