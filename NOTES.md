@@ -20,13 +20,14 @@
 14. Ignoring `tmp` never hides a difference in `tmp.txt`, or anywhere else that I didn't ask it to.
 15. A report that ignored something always says so.
 16. whydiffer never stops a process that neither it nor one of its builds started.
+17. A run never passes if its first build wrote only ignored paths and the folders above them.
 
 ## Other rules that a user would notice
 - "Timestamps" are the modification times of the source's files, and not the clock. An output that holds the time of its build is reported as varying on its own, if the time shows a change during the run.
 - "Umask" is the build's alone. Every copy has the source's own modes.
 - The output is everything in the copy, and beside it, once the build has ended, unless `--only` narrows it or `--ignore` leaves some out.
 - `--ignore .` leaves out the whole copy, so that only what's beside it is compared. `--ignore ..` is trouble, and so is a path that climbs higher and comes back.
-- The folders above an ignored path are still compared, and count as written if they're new.
+- The folders above an ignored path are still compared, but never count as written, even if no build has that path. Other new folders do count.
 - A run or a replay that finds no difference is trouble if `--ignore` hid one in what an `--only` path leads to, or hid that the path came to lead elsewhere. That goes for an inconclusive one too. One that finds another difference leaves out what's ignored, as usual.
 - Ignoring a link that leads out of the source, or a path through it, doesn't stop that place from being watched.
 - Ignored files still count toward whether a variation took hold, and toward whether the source changed.

@@ -57,6 +57,13 @@ pub spec fn Ignored.covers(self, path: Str) -> Bool {
   }
 }
 
+// Returns the ignored paths that are strictly below `folder`.
+pub fn Ignored.paths_in(self, folder: Str) -> List<Text> {
+  claim result.is_empty() == not @lies_in(folder)
+
+  @paths().filter(top => top.starts_with(folder) and top.get(folder.size) == '/')
+}
+
 pub spec fn Ignored.lies_in(self, folder: Str) -> Bool {
   any top, _ in @spellings {
     top.starts_with(folder) and top.size > folder.size and top[folder.size] == '/'

@@ -157,15 +157,21 @@ fn Selection.find_root(self, given: Str, holder: Str, built: Tree) -> Root {
 }
 
 // Comparing files that the build never wrote would pass whatever the build did, so each root needs
-// something in it that's new since `copied` was listed.
+// something in it that's new since `copied` was listed. A folder above an ignored path won't do,
+// since it may have been made just for that.
 fn Selection.check_written(self, root: Root, copied: Tree, built: Tree) {
   claim succeeds == @has_output(root, copied, built)
 
   var left_out = List<Text>()
   for path, entry in built {
     if not root.has(path) or not @was_written(copied, path, entry) { continue }
-    if not @ignored.has(path) { return }
-    left_out.push(path)
+    if @ignored.has(path) {
+      left_out.push(path)
+    } else {
+      inside = @ignored.paths_in(path)
+      if entry.kind != :folder or inside.is_empty() { return }
+      left_out += inside
+    }
   }
 
   named = if root.links.is_empty() { root.end } else { root.path }
