@@ -55,7 +55,7 @@
 - While anything varies on its own, no variation is shown as passed. One whose builds all failed is then shown as not tested.
 - Creation order is reversed in the source's folders, and not in those that the build makes. It has fully taken hold only if every folder with two or more names lists differently, and there's at least one.
 - A variation that took hold in only part of the source can be blamed, but can't pass.
-- Timestamps all move by the same amount, so make sees the same files as out of date. They move forward if that keeps them in the past, and otherwise back.
+- Whether moving old times forward would reverse or tie two entries is judged to the nanosecond, among the files, links and folders that are copied, including the top one.
 - A longer path is also a different path, so an output that holds its build path is blamed on path length.
 - Each build gets an empty TMPDIR, no input, no OLDPWD and none of the files that were open when the program started. Nor does it get variables whose names begin with STET_, which Stet holds back. It shares HOME and the other variables, so a cache such as ccache's can hide a difference.
 - A build's leftover processes are killed as soon as its command ends. At the time limit they get SIGTERM, and SIGKILL a second later.

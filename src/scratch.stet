@@ -21,13 +21,17 @@ pub const path_padding = 65
 // A little over 13 months, so that every field of a date and a time moves.
 const shift_seconds = 397 * 86_400 + 3661
 
+// Moving back could take an earlier time to before 1980, which a zip can't hold.
+const start_of_1982 = 378_691_200
+
 const temp = "work/tmp"
 
 pub type Scratch {
   root: io.Folder,
   pub readonly path: Text,  // real and absolute
-  // What's added to each modification time when timestamps are varied, in seconds.
+  // What's added to a modification time when timestamps are varied, in seconds.
   pub readonly time_shift: Int,
+  spares_old_times: Bool,  // Those before 1982 move forward, even if the rest move back.
 }
 
 pub fn Scratch.create(place: Path, source: Source, now: FileTime) -> Scratch {
@@ -43,14 +47,40 @@ pub fn Scratch.create(place: Path, source: Source, now: FileTime) -> Scratch {
   path = "{io.real_path(place).trim_suffix("/")}/{name}"
   file_details.make_folder("{place}/{name}", 0o700, durable: false)
   root = io.Folder.open_to_edit("{place}/{name}")
-  Scratch { root, path, time_shift: choose_shift(source.entries, now) }
+  times = source.entries.filter_map((_, entry) => if is_copied(entry) {
+    some(entry.stamp.modified)
+  } else {
+    none
+  })
+
+  Scratch {
+    root,
+    path,
+    time_shift: choose_shift(source.entries, now),
+    spares_old_times: can_spare_old(times),
+  }
 }
 
-// All files move by the same amount and none into the future, so that make sees the same ones as
+// Times keep their order and none moves into the future, so that make sees the same files as
 // out of date. Forward is preferred, since formats such as zip can't tell very old times apart.
 fn choose_shift(entries: Tree, now: FileTime) -> Int {
   has_room = entries.all((_, entry) => entry.stamp.modified.seconds < now.seconds - shift_seconds)
   if has_room { shift_seconds } else { -shift_seconds }
+}
+
+fn is_old(time: FileTime) -> Bool { time.seconds < start_of_1982 }
+
+// Whether the old times would all stay before the rest, if they moved forward and the rest back.
+fn can_spare_old(times: [FileTime]) -> Bool {
+  last_old = times.filter(is_old).max() else return true
+  first_other = times.filter(time => not is_old(time)).min() else return true
+  FileTime { ..last_old, seconds: last_old.seconds + 2 * shift_seconds } < first_other
+}
+
+// A time with no room to move stays, and the variation has then only partly taken hold.
+fn Scratch.varied_time(self, time: FileTime) -> FileTime {
+  shift = if @spares_old_times and is_old(time) { shift_seconds } else { @time_shift }
+  FileTime { ..time, seconds: time.seconds.checked_add(shift) else time.seconds }
 }
 
 // The folder that holds the copy, and whatever the build puts beside it.
@@ -80,11 +110,10 @@ pub fn Scratch.make_copy(self, source: Source, changes: Changes) -> Tree {
   // Filling a folder changes its time, and its mode may forbid that, so contents come first.
   for _, path in reverse paths {
     entry = source.entries[path]
-    var time = entry.stamp.modified
-
-    // A time with no room to move stays, and the variation has then only partly taken hold.
-    if changes.timestamps and time.seconds.checked_add(@time_shift) is some(moved) {
-      time.seconds = moved
+    time = if changes.timestamps {
+      @varied_time(entry.stamp.modified)
+    } else {
+      entry.stamp.modified
     }
 
     mode = if entry.kind == :link { none } else { some(entry.mode) }

@@ -42,10 +42,20 @@ test "a copy has the source's contents and modes, and its times unless those are
   source.check_untouched()
 }
 
+// Adds two files whose times can only keep their order if all move the same way.
+fn straddle_1982(top: io.Folder) {
+  for seconds in [Era.new_year.seconds - 1, Era.new_year.seconds] {
+    top.save("{seconds}", "")
+    file_details.set_metadata(top, "{seconds}", modified: FileTime.from_seconds(seconds))
+  }
+}
+
 test "a time that can't move any further stays where it is" {
   _ = sample_source()
   earliest = FileTime.from_seconds(Int.min_value() + 1000)
-  file_details.set_metadata(io.Folder.open_to_edit("/home/app"), "run", modified: earliest)
+  top = io.Folder.open_to_edit("/home/app")
+  file_details.set_metadata(top, "run", modified: earliest)
+  straddle_1982(top)
   source = Source.open("/home/app")
   copied = Scratch.create("/scratch", source, now).make_copy(source, Changes { timestamps: true })
   expect copied["run"].stamp.modified == earliest
@@ -54,6 +64,7 @@ test "a time that can't move any further stays where it is" {
 test "each time moves by the whole shift, or not at all if there's no room" (offset: u32) {
   top = io.Folder.open_or_create("/home/app")
   top.save("a", "")
+  straddle_1982(top)
   for path in ["", "a"] {
     seconds = each(Int.min_value() + offset, -Int(offset), Int(offset), Int.max_value() - offset)
     file_details.set_metadata(top, path, modified: FileTime.from_seconds(seconds))
@@ -129,6 +140,17 @@ test "a nanosecond decides whether two times would tie or cross" {
     nudge: each(-1, 0, 1),
     has_fraction: each(false, true),
   }))
+}
+
+test "the earliest and the latest times move toward each other" {
+  top = io.Folder.open_or_create("/home/app")
+  top.save("a", "")
+  file_details.set_metadata(top, "a", modified: FileTime.from_seconds(Int.min_value()))
+  file_details.set_metadata(top, modified: FileTime.from_seconds(Int.max_value()))
+  source = Source.open("/home/app")
+  copied = Scratch.create("/tmp", source, now).make_copy(source, Changes { timestamps: true })
+  expect copied["a"].stamp.modified.seconds == Int.min_value() + shift_seconds
+  expect copied[""].stamp.modified.seconds == Int.max_value() - shift_seconds
 }
 
 test "the varied order reverses each folder's names" {
