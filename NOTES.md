@@ -1,7 +1,7 @@
 # Notes
 
 ## Open questions about the spec
-- **May a run pass if all that differed is ignored, but is in what an `--only` path leads to,** as with `--only dist --ignore dist/log`? The ticket would leave the log out, but it doesn't name rule 8, and dist did differ. So here rule 8 comes first, and that run is trouble. If rule 8 should give way for a part of a folder, it's still worth keeping for `--only libf.so --ignore libf.so.1`, which would pass on the link alone.
+None.
 
 ## Rules that must always hold
 1. A cause is blamed only if changing it produced the difference and changing it back removed it.
@@ -11,7 +11,7 @@
 5. My source folder stays untouched.
 6. No build runs past its time limit, and nothing that it started is still running when the next begins.
 7. A difference that whydiffer's own way of starting my command would make is never reported as my build's.
-8. A run is never called reproducible if the file or folder that an `--only` path leads to differed between its builds.
+8. A run is never called reproducible if the file or folder that an `--only` path leads to differed between its builds, apart from ignored paths strictly below that folder.
 9. Without `--only`, a run never passes if a build changed a watched place outside the source.
 10. No build runs past its time limit, whatever the terminal does.
 11. Looking inside never changes whether two builds differ. Archives whose bytes differ never pass, and identical ones never differ.
@@ -28,7 +28,8 @@
 - The output is everything in the copy, and beside it, once the build has ended, unless `--only` narrows it or `--ignore` leaves some out.
 - `--ignore .` leaves out the whole copy, so that only what's beside it is compared. `--ignore ..` is trouble, and so is a path that climbs higher and comes back.
 - The folders above an ignored path are still compared, but never count as written, even if no build has that path. Other new folders do count.
-- A run or a replay that finds no difference is trouble if `--ignore` hid one in what an `--only` path leads to, or hid that the path came to lead elsewhere. That goes for an inconclusive one too. One that finds another difference leaves out what's ignored, as usual.
+- A run or a replay that finds no difference is trouble if ignoring any `--only` path's end, or a folder above that, hid one there, or if ignoring a link hid that the path came to lead elsewhere. That goes for an inconclusive one too. One that finds another difference leaves out what's ignored, as usual.
+- An ignored path strictly below an `--only` path's end is left out even if that end is ignored too. Only a difference in the rest is then trouble.
 - Ignoring a link that leads out of the source, or a path through it, doesn't stop that place from being watched.
 - Ignored files still count toward whether a variation took hold, and toward whether the source changed.
 - A build runs with the user's rights and no sandbox. The program gives it no way to the source that it knows of, and stops with an error if the source changes anyway.
