@@ -57,6 +57,21 @@ pub spec fn Ignored.covers(self, path: Str) -> Bool {
   }
 }
 
+// Whether `path` is left out by an ignored path that's strictly below `folder`, which holds it.
+pub fn Ignored.has_below(self, folder: Str, path: Str) -> Bool {
+  claim result == @covers_below(folder, path)
+
+  @spellings.any((top, _) => tree.is_below(path, top) and top.size > folder.size)
+}
+
+pub spec fn Ignored.covers_below(self, folder: Str, path: Str) -> Bool {
+  any top, _ in @spellings {
+    path.starts_with(top)
+      and (path.size == top.size or path[top.size] == '/')
+      and top.size > folder.size
+  }
+}
+
 // Returns the ignored paths that are strictly below `folder`.
 pub fn Ignored.paths_in(self, folder: Str) -> List<Text> {
   claim result.is_empty() == not @lies_in(folder)

@@ -167,8 +167,21 @@ test "--only compares just what a path leads to, and the links on the way" (
   }
 }
 
-// What two builds came to. `has_changed` is about what the --only path leads to.
+// What two builds came to. `has_changed` is about what the --only path leads to, less the ignored
+// paths that are strictly below its end.
 data Pair { listed: List<Text>, has_changed: Bool, refusal: Text? }
+
+fn View.without(self, to_ignore: [Text]) -> View {
+  var rest = copy self
+  for given in to_ignore {
+    top = given.strip_prefix("../") else "app/{given}"
+    if @end == "" or top.starts_with("{@end}/") {
+      rest.entries.retain((path, _) => not "{path}/".starts_with("{top}/"))
+    }
+  }
+
+  rest
+}
 
 // Returns none if the first build was trouble. With "" for `only`, everything is chosen.
 fn build_pair(only: Str, to_ignore: [Text], before: Edits, between: Edits) -> Pair? {
@@ -189,7 +202,7 @@ fn build_pair(only: Str, to_ignore: [Text], before: Edits, between: Edits) -> Pa
   Pair {
     listed: paths_of(found else panic("a later build is never trouble"))
       .map(path => plan.selection.display(path)),
-    has_changed: only != "" and was != now,
+    has_changed: only != "" and was?.without(to_ignore) != now?.without(to_ignore),
     refusal,
   }
 }
@@ -218,6 +231,14 @@ test "--ignore hides just what it names, and never passes a change to what --onl
   if pair.refusal is some(message) {
     expect to_ignore.any(path => message.starts_with("--ignore {path} "))
   }
+}
+
+test "a part of what --only leads to can be ignored, but not all of it" {
+  (paths, is_refused) =
+    each(("real/x", false), ("real", true), ("real real/sub", true), ("real real/x", false))
+  to_ignore = paths.words().map(path => Text(path))
+  pair = build_pair("dist", to_ignore, [], [(:x, :file(true))]) else panic("dist is written")
+  expect pair.listed == [] and (pair.refusal is not none) == is_refused
 }
 
 test "an ignored link on the way is trouble only if it comes to lead elsewhere" {

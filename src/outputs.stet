@@ -76,15 +76,20 @@ pub spec fn Outputs.covers(self, path: Str) -> Bool {
   (any root in @roots { root.covers(path) }) and not @ignored.covers(path)
 }
 
-// Whether `path` is, or is in, what an --only path leads to. It may be ignored.
+// Whether `path` is, or is in, what an --only path leads to. An ignored part of a folder doesn't
+// count, but ignoring the whole of it changes nothing here.
 fn Outputs.is_named(self, path: Str) -> Bool {
   claim result == @names(path)
 
-  @roots.any(root => root.path != "" and is_below(path, root.end))
+  @roots.any(
+    root => root.path != "" and is_below(path, root.end) and not @ignored.has_below(root.end, path)
+  )
 }
 
 pub spec fn Outputs.names(self, path: Str) -> Bool {
-  any root in @roots { root.path != "" and root.ends_at_or_above(path) }
+  any root in @roots {
+    root.path != "" and root.ends_at_or_above(path) and not @ignored.covers_below(root.end, path)
+  }
 }
 
 // What's named is read even if it's ignored, for `hidden_difference`.
@@ -338,7 +343,7 @@ fn Root.detour(self, was: Tree, now: Tree, holder: Str) -> (Text, Aspect)? {
   (route.links.first() else panic("only a link can make a path lead elsewhere"), :kind)
 }
 
-// A run can't pass if what an --only path leads to has differed, even if that's ignored. This is
+// A run can't pass if what an --only path leads to has differed, even if it's all ignored. This is
 // for two builds in which `compare` found nothing, and returns the reason if they can't pass.
 pub fn Outputs.hidden_difference(self, was: Tree, now: Tree, holder: Str) -> Problem? {
   claim if @ignored.is_empty() { succeeds and result is none }

@@ -60,9 +60,15 @@ expect_findings 'Caused by umask: logs'
 investigate 1 'umask 022; pwd > m; tar --mtime=@0 -cf x.tar m' --ignore m --ignore x.tar/m
 expect_findings 'Caused by path length: x.tar > m'
 
-# With --only, it can't make a run pass if what that leads to has differed.
+# With --only, it can leave out a part of a folder, but can't hide a difference by ignoring it all.
 dist='umask 022; mkdir real; cp a real/x; date +%N > real/log; ln -s "$PWD/real" dist'
-expect_trouble "--ignore real/log can't be obeyed" "$dist" --only real --ignore real/log
+investigate $no_difference "$dist" --only real --ignore real/log
+expect_passes
+expect_trouble "--ignore real/log can't be obeyed" "$dist" --only real --only dist/log \
+  --ignore real/log --replay nothing
+expect_trouble "--ignore dist/libf.so.1 can't be obeyed" \
+  'umask 022; mkdir dist; cp a dist/x; date +%N > dist/libf.so.1; ln -s libf.so.1 dist/libf.so' \
+  --only dist --only dist/libf.so --ignore dist/libf.so.1
 expect_trouble "--ignore ./real/ can't be obeyed" "$dist" --only dist/log --ignore ./real/ \
   --replay nothing
 expect_trouble 'left out by --ignore real' "$dist" --only real/x --ignore real
@@ -107,3 +113,10 @@ investigate 3 "umask 022; $logs; cp a logs/out" --ignore logs/x
 expect_notes logs/x '(1 of 2): logs/out'
 investigate 3 "umask 022; $logs; mkdir log" --ignore logs/x
 expect_notes logs/x '(0 of 1): none'
+investigate 3 'umask 022; mkdir dist; cp a dist/x; date +%N > dist/log' --only dist --ignore dist/log
+expect_notes dist/log '(1 of 1): dist/x'
+investigate 3 'umask 022; cp a out; date +%N > log' --only . --ignore log
+expect_notes log '(1 of 2): out'
+investigate 3 'umask 022; mkdir real; cp a real/x; date +%N > real/log; ln -s real result' \
+  --only result --ignore real/log
+expect_notes real/log '(2 of 2): real/x, result'
