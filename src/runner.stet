@@ -75,6 +75,15 @@ pub fn with_umask<T: Owned, E>(mask: Int, f: fn() -> T fails E) -> T {
 
 // `folder` and `temp` are absolute paths.
 pub fn run(job: Job, folder: Str, temp: Str) -> Run {
+  // The keeper is given this job, and a build that has started only counts if the keeper says so.
+  claim before exec.run(command, _, _, _, _, _) {
+    identical(command, exec.any_program("/proc/self/exe", job.words()))
+  }
+
+  claim if succeeds and result.ending is not :not_started(_) {
+    any json.try_decode<Reply> returned reply { reply == some(Reply.ran(result)) }
+  }
+
   start = exec.Start {
     folder: system.any_path(folder),
     group: :tree(0s),
@@ -106,10 +115,20 @@ fn Job.from_words(words: [Text]) -> Job? {
   Job { program, arguments: words[2..], time_limit }
 }
 
+claim every job: Job { Job.from_words(job.words()) == job }
+
 pub fn is_keeper() -> Bool { is_named(keeper_name) }
 
 // Runs the job in this program's arguments, and prints a Reply. Returns an exit code.
 pub fn keep() -> u8 {
+  claim before supervise(job) {
+    any Job.from_words returned given { given == job }
+  }
+
+  claim before json.encode<Reply>(reply) {
+    if reply is :ran(ran) { supervise returned ran }
+  }
+
   job = Job.from_words(own_words()) else panic("a keeper is started with a job")
 
   // When a run is interrupted, its whole tree gets SIGTERM. If that ended us, the build would lose

@@ -72,9 +72,20 @@ fn is_old(time: FileTime) -> Bool { time.seconds < start_of_1982 }
 
 // Whether the old times would all stay before the rest, if they moved forward and the rest back.
 fn can_spare_old(times: [FileTime]) -> Bool {
+  claim result == every a in times {
+    every b in times {
+      if a.seconds < start_of_1982 <= b.seconds { stays_before(a, b) }
+    }
+  }
+
   last_old = times.filter(is_old).max() else return true
   first_other = times.filter(time => not is_old(time)).min() else return true
   FileTime { ..last_old, seconds: last_old.seconds + 2 * shift_seconds } < first_other
+}
+
+spec fn stays_before(a: FileTime, b: FileTime) -> Bool {
+  gap = (b.seconds - shift_seconds) - (a.seconds + shift_seconds)
+  gap > 0 or (gap == 0 and a.subsecond_nanos < b.subsecond_nanos)
 }
 
 // A time with no room to move stays, and the variation has then only partly taken hold.
