@@ -1,7 +1,7 @@
 # Notes
 
 ## Open questions about the spec
-None.
+- **Does a hard link at an ignored path write the file that it links to?** With `--ignore log`, the build `ln a log` moves a's change time, so a counts as written and the run can pass. That's in the part of REVIEWS.md that was to stay as it is, but rule 17 could be read to forbid it.
 
 ## Rules that must always hold
 1. A cause is blamed only if changing it produced the difference and changing it back removed it.
@@ -16,7 +16,7 @@ None.
 10. No build runs past its time limit, whatever the terminal does.
 11. Looking inside never changes whether two builds differ. Archives whose bytes differ never pass, and identical ones never differ.
 12. A member that varies on its own is never blamed, and doesn't hide another member's cause.
-13. No archive, however damaged or hostile, makes whydiffer crash, hang, or write outside its scratch folder.
+13. No archive, however damaged or hostile, makes whydiffer crash, hang, or write outside its scratch folder. Taking minutes over one is no hang.
 14. Ignoring `tmp` never hides a difference in `tmp.txt`, or anywhere else that I didn't ask it to.
 15. A report that ignored something always says so.
 16. whydiffer never stops a process that neither it nor one of its builds started.
