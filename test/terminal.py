@@ -5,15 +5,16 @@ from pathlib import Path
 
 os.mkdir("app")
 Path("app/a").touch()
-started, code = (Path(name).absolute() for name in ["started", "code"])
-os.environ.update(STARTED=str(started), TMPDIR=os.getcwd(), HISTFILE="", PS1="ready> ", TERM="dumb")
+started, suspended, code = (Path(name).absolute() for name in ["started", "suspended", "code"])
+os.environ.update(STARTED=str(started), SUSPENDED=str(suspended))
+os.environ.update(TMPDIR=os.getcwd(), HISTFILE="", PS1="ready> ", TERM="dumb")
 
 
 class Shell:
     """An interactive bash, on a terminal of its own."""
 
     def __enter__(self):
-        for path in [started, code]:
+        for path in [started, suspended, code]:
             path.write_text("")
         self.screen = b""
         self.pid, self.terminal = pty.fork()
@@ -81,10 +82,11 @@ for script, command, steps in [
 # These are all the signals that a terminal can suspend a job with. While it stays that way, a slow
 # build ends as it would have, with all that it started, and a quick one isn't taken for a slow one.
 DAEMON = 'setsid sleep 30 & echo $! >> "$STARTED"'
+UNTIL_SUSPENDED = 'until [ -s "$SUSPENDED" ]; do sleep 0.05; done'
 for name in ["SIGTSTP", "SIGTTIN", "SIGTTOU"]:
     for line, words, exit_code in [
         (f'trap "" TERM; {DAEMON}; exec sleep 30', "the first build ran out of time", 2),
-        (f"{DAEMON}; sleep 0.3", "No difference with nothing changed", 0),
+        (f"{DAEMON}; {UNTIL_SUSPENDED}", "No difference with nothing changed", 0),
     ]:
         Path("check.sh").write_text(replay(line))
         with Shell() as shell:
@@ -93,6 +95,7 @@ for name in ["SIGTSTP", "SIGTTIN", "SIGTTOU"]:
             began = time.monotonic()
             os.killpg(os.tcgetpgrp(shell.terminal), getattr(signal, name))
             shell.wait_for_text("Stopped")
+            suspended.write_text("yes")
             time.sleep(2.2)
             processes = [Path("/proc", pid) for pid in started.read_text().split()]
             shell.wait_until(lambda: not any(map(Path.exists, processes)), f"the end after {name}")
