@@ -1,8 +1,5 @@
 # Notes
 
-## Open questions about the spec
-- **Does a hard link at an ignored path write the file that it links to?** With `--ignore log`, the build `ln a log` moves a's change time, so a counts as written and the run can pass. That's in the part of REVIEWS.md that was to stay as it is, but rule 17 could be read to forbid it.
-
 ## Rules that must always hold
 1. A cause is blamed only if changing it produced the difference and changing it back removed it.
 2. An output that varies on its own is never blamed on a cause.
@@ -43,7 +40,7 @@
 - A zip's member that has no Unix mode has the mode 0000. A fraction of a second is kept to the nanosecond, and shown without final zeros.
 - `(unpacked)` is left out only right before a name, so the order of a compressed tar is shown under `x.tar.gz > (unpacked)`. Lines about order and packing are never left out.
 - The first build has to succeed, and to write something that isn't ignored at each compared path. Otherwise the run is trouble and not a pass. For a path with links, it's enough to write one of them, or something where the path ends.
-- A partly built source isn't refused. A file or a link counts as written if it's new, or if its mode, inode, size or times changed, even with the same contents.
+- A partly built source isn't refused. A file or a link counts as written if it's new, or if its mode, inode, size or times changed, even with the same contents. A new hard link to a source file counts as writing that file, even if the link is ignored.
 - Up to its first link, an `--only` path is taken as it's spelled, so `lib/../out` is `out` even if there's no lib. From there on it's followed as the system would.
 - `--only dist/x` is trouble if the link dist leads to no x, even if the build wrote that link.
 - A link may lead out of the copy and back. Links that it passes out there are read but not compared.
