@@ -101,6 +101,21 @@ expect_passes() {
   [ $passes = 4 ] || has out 'file creation order (reversed): NOT TESTED'
 }
 
+# expect_tally TALLY [NOTE] checks the whole report of a run that found no difference, in a source
+# whose one file has no creation order. TALLY ends the note on what the first build wrote.
+expect_tally() {
+  diff - out <<EOF
+Summary of 7 builds
+  file creation order (reversed): NOT TESTED
+    It never took hold: every folder listed its files in the same order. If any has two files, try --scratch on a tmpfs, such as /dev/shm.
+  timestamps (397 days earlier): passed
+  umask (007 instead of 022): passed
+  path length (65 bytes longer): passed
+$(printf 'Note: %s\n' ${2:+"$2"} "compared files that the first build wrote $1")
+Result: inconclusive. No difference was found, but not every variation took hold.
+EOF
+}
+
 make_source() {
   mkdir -p app/src
   for name in a b c; do echo "$name" > "app/src/$name"; done

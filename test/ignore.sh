@@ -80,43 +80,28 @@ expect_passes
 # With one file in the source, creation order can't take hold.
 rm app/b
 
-# expect_notes IGNORED TALLY checks the whole report.
-expect_notes() {
-  diff - out <<EOF
-Summary of 7 builds
-  file creation order (reversed): NOT TESTED
-    It never took hold: every folder listed its files in the same order. If any has two files, try --scratch on a tmpfs, such as /dev/shm.
-  timestamps (397 days earlier): passed
-  umask (007 instead of 022): passed
-  path length (65 bytes longer): passed
-Note: ignored: $1
-Note: compared files that the first build wrote $2
-Result: inconclusive. No difference was found, but not every variation took hold.
-EOF
-}
-
 investigate 3 'umask 022; cp a out; date +%N > log' --ignore log
-expect_notes log '(1 of 2): out'
+expect_tally '(1 of 2): out' 'ignored: log'
 investigate 3 'mkdir tmp; touch tmp/$(date +%N); umask 022; cp a tmp.txt' \
   --ignore ./tmp/ --ignore none --ignore x/../tmp
-expect_notes 'none, tmp' '(1 of 2): tmp.txt'
+expect_tally '(1 of 2): tmp.txt' 'ignored: none, tmp'
 investigate 3 '[ $(umask) = 0022 ] || mkdir -p extra/deep; umask 022; pwd > ../build.log; cp a ../pkg' \
   --ignore extra --ignore ../build.log
-expect_notes '../build.log, extra' '(1 of 2): ../pkg'
+expect_tally '(1 of 2): ../pkg' 'ignored: ../build.log, extra'
 investigate 3 'umask 022; cp a out; ln -s "$PWD/out" here' --ignore here
-expect_notes here '(1 of 2): out'
+expect_tally '(1 of 2): out' 'ignored: here'
 investigate 3 'umask 022; cp a out && date +%N >> a' --ignore a
-expect_notes a '(1 of 1): out'
+expect_tally '(1 of 1): out' 'ignored: a'
 investigate 3 'pwd > junk; umask 022; cp a ../pkg' --ignore .
-expect_notes . '(1 of 1): ../pkg'
+expect_tally '(1 of 1): ../pkg' 'ignored: .'
 investigate 3 "umask 022; $logs; cp a logs/out" --ignore logs/x
-expect_notes logs/x '(1 of 2): logs/out'
+expect_tally '(1 of 2): logs/out' 'ignored: logs/x'
 investigate 3 "umask 022; $logs; mkdir log" --ignore logs/x
-expect_notes logs/x '(0 of 1): none'
+expect_tally '(0 of 1): none' 'ignored: logs/x'
 investigate 3 'umask 022; mkdir dist; cp a dist/x; date +%N > dist/log' --only dist --ignore dist/log
-expect_notes dist/log '(1 of 1): dist/x'
+expect_tally '(1 of 1): dist/x' 'ignored: dist/log'
 investigate 3 'umask 022; cp a out; date +%N > log' --only . --ignore log
-expect_notes log '(1 of 2): out'
+expect_tally '(1 of 2): out' 'ignored: log'
 investigate 3 'umask 022; mkdir real; cp a real/x; date +%N > real/log; ln -s real result' \
   --only result --ignore real/log
-expect_notes real/log '(2 of 2): real/x, result'
+expect_tally '(2 of 2): real/x, result' 'ignored: real/log'

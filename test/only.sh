@@ -38,20 +38,6 @@ done
 rm -r app/src
 echo a > app/a
 
-# expect_tally WORDS checks the whole report.
-expect_tally() {
-  diff - out <<EOF
-Summary of 7 builds
-  file creation order (reversed): NOT TESTED
-    It never took hold: every folder listed its files in the same order. If any has two files, try --scratch on a tmpfs, such as /dev/shm.
-  timestamps (397 days earlier): passed
-  umask (007 instead of 022): passed
-  path length (65 bytes longer): passed
-Note: compared files that the first build wrote $1
-Result: inconclusive. No difference was found, but not every variation took hold.
-EOF
-}
-
 investigate 3 'umask 022; mkdir real; cp a real/x; pwd > real/y; ln -s real dist' --only dist/x
 expect_tally '(2 of 2): dist, real/x'
 investigate 2 'mkdir real; touch real/y; ln -s real dist' --only dist/x
