@@ -89,3 +89,10 @@ expect_as_typed "$PWD/elsewhere:$PATH" installed
 expect_as_typed "$PATH" tools/binary record
 expect_as_typed "tools:$PATH" binary record
 expect_as_typed "$PATH" ./record '' 'two words' '$HOME' '*' a=b -- --help --scratch "$not_text"
+
+# Each build has an empty TMPDIR, which isn't compared, and no input.
+rm -r app/*
+echo a > app/a
+echo typed | investigate 3 \
+  'umask 022; mkdir "$TMPDIR/once" && pwd > "$TMPDIR/once/where" && cat a - > out'
+expect_tally '(1 of 2): out'

@@ -13,6 +13,7 @@ expect_exit() {
 
 has() { grep -qF -- "$2" "$1" || die "expected '$2' in $1"; }
 lacks() { ! grep -qF -- "$2" "$1" || die "didn't expect '$2' in $1"; }
+expect_no_report() { [ ! -s out ] || die "expected no report"; }
 
 # Checks every heading of the report and the names below it, given as "Heading: name name".
 expect_findings() {

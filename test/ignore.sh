@@ -17,7 +17,7 @@ expect_trouble() {
   words=$1
   shift
   investigate 2 "$@"
-  [ ! -s out ] || die "expected no report"
+  expect_no_report
   has err "$words"
 }
 
@@ -105,3 +105,8 @@ expect_tally '(1 of 2): out' 'ignored: log'
 investigate 3 'umask 022; mkdir real; cp a real/x; date +%N > real/log; ln -s real result' \
   --only result --ignore real/log
 expect_tally '(2 of 2): real/x, result' 'ignored: real/log'
+
+# A new hard link counts as writing its file, even if the link is ignored. The sleep lets the clock
+# move, so that the file's change time does.
+investigate 3 'sleep 0.1; ln a log' --ignore log
+expect_tally '(1 of 1): a' 'ignored: log'

@@ -29,7 +29,7 @@ has out 'dist: link target reads the same, but leads elsewhere'
 
 for target in missing /bin/sh result; do
   investigate 2 "ln -s $target result" --only ./result
-  [ ! -s out ] || die "expected no report"
+  expect_no_report
   has err ./result
   has err link
 done
@@ -41,8 +41,12 @@ echo a > app/a
 investigate 3 'umask 022; mkdir real; cp a real/x; pwd > real/y; ln -s real dist' --only dist/x
 expect_tally '(2 of 2): dist, real/x'
 investigate 2 'mkdir real; touch real/y; ln -s real dist' --only dist/x
-[ ! -s out ] || die "expected no report"
+expect_no_report
 has err link
+
+# Up to its first link, a path is taken as it's spelled, so there needn't be a lib.
+investigate 3 'umask 022; cp a out; pwd > log' --only lib/../out
+expect_tally '(1 of 1): out'
 
 # A link further down is compared by its target alone.
 investigate 3 'umask 022; mkdir dist; pwd > log; ln -s ../log dist/log' --only dist

@@ -18,7 +18,7 @@ expect_stopped() {
   builds=$1 link=$2 changed=$3
   shift 3
   investigate 2 "$@"
-  [ ! -s out ] || die "expected no report"
+  expect_no_report
   [ "$(grep -c '^build ' err)" = "$builds" ] || die "expected $builds builds"
   has err "the link $link "
   has err " $here/$changed "

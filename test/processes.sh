@@ -90,3 +90,9 @@ wait $! || code=$?
 has err "whydiffer: can't be suspended, since builds have a time limit. Ctrl-C stops it"
 has err 'the first build ran out of time'
 expect_all_stopped
+
+# The whole report, with the note on leftovers.
+rm -r app/*
+echo a > app/a
+investigate 3 'umask 022; sleep 30 & cp a out'
+expect_tally '(1 of 2): out' 'processes were left running by 7 builds, and were stopped.'

@@ -10,6 +10,14 @@ investigate 2 'echo no compiler >&2; exit 3'
 has err 'the first build failed with exit code 3'
 has err '| no compiler'
 
+# There's no report, even if the first build wrote its output before it went wrong.
+investigate 2 'cp src/a out; echo no compiler >&2; exit 7'
+expect_no_report
+has err '| no compiler'
+investigate 2 'cp src/a out; sleep 30' --timeout 1s
+expect_no_report
+has err 'the first build ran out of time'
+
 investigate 2 'true'
 has err 'the build wrote nothing'
 investigate 2 'touch made' --only maid
@@ -21,6 +29,7 @@ has err "the first build couldn't be started (no-such-program: no such file or f
 # expect_not_started PROGRAM WHY
 expect_not_started() {
   expect_exit 2 "$PROGRAM" app "$1"
+  expect_no_report
   [ "$(tail -n +2 err)" = "whydiffer: the first build couldn't be started ($1$2)" ] ||
     die "unexpected message for $1"
 }
