@@ -1,9 +1,9 @@
 // What all the builds so far have shown.
+import ./aspects { Aspect }
 import ./blame { Reading, Rounds, Sample }
 import ./conditions { Changes, Factor, baseline }
 import ./hold { Attempt, Extent, Hold }
 import ./location { Location }
-import ./outputs { Aspect }
 
 // One thing that can differ between builds.
 pub type Subject =

@@ -2,14 +2,16 @@
 import io
 import printf
 import tasks
+import ./aspects { Aspect }
 import ./conditions { Changes, Factor, baseline }
+import ./details
 import ./excerpt
 import ./history { Difference, Subject, Trial }
 import ./hold { Observed }
 import ./ignored { Ignored }
 import ./location { Location }
 import ./members
-import ./outputs { Aspect, Outputs, Selection, Tally }
+import ./outputs { Outputs, Selection, Tally }
 import ./problem { Problem }
 import ./runner { Interrupted, Job, Run }
 import ./scratch { Built, NoRoom, Scratch }
@@ -254,7 +256,7 @@ fn Lab.explain(self, was: Built, now: Built, path: Text, aspect: Aspect) -> List
     if not inside.is_empty() { return inside }
   }
 
-  detail = outputs.describe(was, now, path, aspect)
+  detail = details.describe(was, now, path, aspect)
   [Difference { subject: :output(Location { path }, aspect), detail }]
 }
 

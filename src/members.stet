@@ -1,8 +1,9 @@
 // Compares what's inside two archives.
+import ./aspects { Aspect }
+import ./details
 import ./excerpt
 import ./header { Header }
 import ./location { Step }
-import ./outputs { Aspect }
 import ./span { Span }
 import ./tree { Digest }
 
@@ -176,14 +177,14 @@ pub fn describe(was: Contents, now: Contents, steps: [Step], aspect: Aspect) -> 
   old_member = was.member(step)
   new_member = now.member(step)
   if steps.size == 1 and aspect == :kind {
-    return outputs.describe_kinds(kind_name(old_member), kind_name(new_member))
+    return details.describe_kinds(kind_name(old_member), kind_name(new_member))
   }
 
   a = old_member else panic("any other difference is in a member that both have")
   b = new_member else panic("any other difference is in a member that both have")
   match aspect {
-    :mode if steps.size == 1 => outputs.describe_modes(a.header.mode, b.header.mode)
-    :target if steps.size == 1 => outputs.describe_targets(a.header.target, b.header.target)
+    :mode if steps.size == 1 => details.describe_modes(a.header.mode, b.header.mode)
+    :target if steps.size == 1 => details.describe_targets(a.header.target, b.header.target)
     :time if steps.size == 1 => [
       "time was {a.header.time.describe()}, is {b.header.time.describe()}",
     ]
@@ -195,8 +196,8 @@ fn Contents.member(self, step: Step) -> read Member? { (try @archive).members.ge
 
 fn kind_name(member: read Member?) -> Str {
   match member?.header.kind {
-    none => outputs.kind_name(none)
-    some(:plain(kind)) => outputs.kind_name(kind)
+    none => details.kind_name(none)
+    some(:plain(kind)) => details.kind_name(kind)
     some(:hard_link) => "a hard link"
   }
 }

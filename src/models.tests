@@ -1,10 +1,10 @@
 // Made-up builds, for testing the search and the report without running anything.
+import ./aspects { Aspect }
 import ./blame { Rounds }
 import ./conditions { Changes, Factor }
 import ./history { Difference, History, Subject, Trial }
 import ./hold { Extent }
 import ./location { Location, Step }
-import ./outputs { Aspect }
 import ./search
 
 // Takes the initials of the factors.

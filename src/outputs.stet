@@ -2,14 +2,11 @@
 //
 // Paths here start at the folder that holds the copy, so that they cover what a build puts beside
 // its source, as dpkg-buildpackage does.
-import system { FileKind }
-import ./excerpt
+import ./aspects { Aspect, differing_aspects, differs, differs_in }
 import ./ignored { Ignored }
 import ./links
 import ./problem { Problem }
 import ./routes
-import ./scratch { Built }
-import ./span { Span }
 import ./tree { Entry, Tree, is_below }
 
 // `given` has the paths that the user chose, which start at the copy's top. With none, everything
@@ -212,46 +209,6 @@ pub fn Selection.tally(self, chosen: Outputs, copied: Tree, built: Tree) -> Tall
   tally
 }
 
-// Each is judged separately, so a file's mode can be traced even if its contents never repeat.
-pub type Aspect =
-  | kind
-  | contents
-  | mode
-  | target
-  | time     // only of an archive's member
-  | order    // of the members that an archive has in both builds
-  | packing  // an archive's bytes, when nothing in it differs
-
-// Whether one path differs between two builds in `aspect`. It's none in a build that doesn't have
-// it.
-pub spec fn differs_in(aspect: Aspect, was: read Entry?, now: read Entry?) -> Bool {
-  if was is some(a) and now is some(b) and a.kind == b.kind {
-    match aspect {
-      :kind | :time | :order | :packing => false
-      :contents => a.digest != b.digest
-      :mode => a.mode != b.mode
-      :target => a.target != b.target
-    }
-  } else {
-    aspect == :kind and (was is not none or now is not none)
-  }
-}
-
-pub fn differing_aspects(was: read Entry?, now: read Entry?) -> List<Aspect> {
-  claim every aspect: Aspect { result.has(aspect) == differs_in(aspect, was, now) }
-
-  if was is none and now is none { return [] }
-  a = was else return [:kind]
-  b = now else return [:kind]
-  if a.kind != b.kind { return [:kind] }
-
-  var aspects = List<Aspect>()
-  if a.digest != b.digest { aspects.push(:contents) }
-  if a.mode != b.mode { aspects.push(:mode) }
-  if a.target != b.target { aspects.push(:target) }
-  aspects
-}
-
 // `was` is the first build, and `now` lists the folder at the absolute path `holder`.
 pub fn Outputs.compare(self, was: Tree, now: Tree, holder: Str) -> List<(Text, Aspect)> {
   // No difference at a selected path is skipped, whichever of the builds has it.
@@ -378,12 +335,6 @@ fn Outputs.differing_at_ends(self, was: Tree, now: Tree) -> List<Text> {
   )
 }
 
-fn differs(was: read Entry?, now: read Entry?) -> Bool {
-  claim result == any aspect: Aspect { differs_in(aspect, was, now) }
-
-  not differing_aspects(was, now).is_empty()
-}
-
 fn Outputs.cannot_ignore(self, paths: [Text]) -> Problem {
   Problem {
     message: "{@ignored.options_for(paths).join(" and ")} can't be obeyed, since the run would pass though what an --only path leads to differed between builds. Nothing else differed. Use --ignore without --only, or give --only paths that don't lead to what's ignored",
@@ -396,41 +347,4 @@ spec fn Outputs.differs_at_end(self, was: Tree, now: Tree, path: Str) -> Bool {
 
 spec fn Root.leads_elsewhere(self) -> Bool {
   any routes.follow(path, _, _) returned route { path == @path and route.end != :at(@end) }
-}
-
-pub table kind_name(kind: FileKind?) -> Str {
-  none                => "missing"
-  some(:file)         => "a file"
-  some(:folder)       => "a folder"
-  some(:link)         => "a link"
-  some(:pipe)         => "a pipe"
-  some(:socket)       => "a socket"
-  some(:char_device)  => "a character device"
-  some(:block_device) => "a block device"
-  some(:unknown)      => "of an unknown kind"
-}
-
-// Describes a difference that `compare` found between two builds.
-pub fn describe(was: Built, now: Built, path: Str, aspect: Aspect) -> List<Text> {
-  match aspect {
-    :contents => excerpt.describe(Span.of(was.folder.open(path)), Span.of(now.folder.open(path)))
-    :kind =>
-      describe_kinds(kind_name(was.entries.get(path)?.kind), kind_name(now.entries.get(path)?.kind))
-    :mode => describe_modes(was.entries[path].mode, now.entries[path].mode)
-    :target if was.entries[path].target == now.entries[path].target => [
-      "link target reads the same, but leads elsewhere",
-    ]
-    :target => describe_targets(was.entries[path].target, now.entries[path].target)
-    :time | :order | :packing => panic("`compare` doesn't look inside archives")
-  }
-}
-
-pub fn describe_kinds(was: Str, now: Str) -> List<Text> { ["was {was}, is {now}"] }
-
-pub fn describe_modes(was: Int, now: Int) -> List<Text> {
-  ["mode was {was.to_radix(8, 4)}, is {now.to_radix(8, 4)}"]
-}
-
-pub fn describe_targets(was: Str, now: Str) -> List<Text> {
-  ["link target differs", "- {excerpt.quote_name(was)}", "+ {excerpt.quote_name(now)}"]
 }

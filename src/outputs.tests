@@ -1,4 +1,4 @@
-import system { FileTime }
+import system { FileKind, FileTime }
 
 fn entry(kind: FileKind, inode: Int = 1) -> Entry {
   time = FileTime.from_seconds(0)

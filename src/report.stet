@@ -2,6 +2,7 @@
 import printf
 import shlex
 import system
+import ./aspects { Aspect }
 import ./blame { Rounds, Verdict }
 import ./conditions { Changes, Factor, baseline }
 import ./excerpt
@@ -9,7 +10,7 @@ import ./findings { Outcome, Standing }
 import ./history { History, Subject, Trial }
 import ./hold { Hold }
 import ./location { Location }
-import ./outputs { Aspect, Selection, Tally }
+import ./outputs { Selection, Tally }
 
 const max_written_names = 5
 

@@ -1,10 +1,10 @@
 import io
 import system { FakeDisk, FileTime }
+import ./details
 import ./history { Difference }
 import ./hold { Extent }
 import ./location { Step }
 import ./models { changed, contents_of, inside, investigated, kind_of }
-import ./outputs
 import ./scratch { Built }
 import ./tree { Entry, Stamp }
 
@@ -133,7 +133,7 @@ test "names and link targets that differ look different, and are safe to print" 
   for byte in 0..256 {
     text = system.decode_file_name(start + [u8(byte)])
     path = "app/{text}"
-    detail = outputs.describe(built_with_link(path, ""), built_with_link(path, text), path, :target)
+    detail = details.describe(built_with_link(path, ""), built_with_link(path, text), path, :target)
     lines = show(:output(Location { path }, :target), detail, Selection.new("app", []))
     expect not lines.join("").char_list().any(char => char.is_unsafe_to_print())
     names.add(lines[0])

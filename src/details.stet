@@ -1,0 +1,43 @@
+// Words the lines that show a difference.
+import system { FileKind }
+import ./aspects { Aspect }
+import ./excerpt
+import ./scratch { Built }
+import ./span { Span }
+
+pub table kind_name(kind: FileKind?) -> Str {
+  none                => "missing"
+  some(:file)         => "a file"
+  some(:folder)       => "a folder"
+  some(:link)         => "a link"
+  some(:pipe)         => "a pipe"
+  some(:socket)       => "a socket"
+  some(:char_device)  => "a character device"
+  some(:block_device) => "a block device"
+  some(:unknown)      => "of an unknown kind"
+}
+
+// Describes a difference that `Outputs.compare` found between two builds.
+pub fn describe(was: Built, now: Built, path: Str, aspect: Aspect) -> List<Text> {
+  match aspect {
+    :contents => excerpt.describe(Span.of(was.folder.open(path)), Span.of(now.folder.open(path)))
+    :kind =>
+      describe_kinds(kind_name(was.entries.get(path)?.kind), kind_name(now.entries.get(path)?.kind))
+    :mode => describe_modes(was.entries[path].mode, now.entries[path].mode)
+    :target if was.entries[path].target == now.entries[path].target => [
+      "link target reads the same, but leads elsewhere",
+    ]
+    :target => describe_targets(was.entries[path].target, now.entries[path].target)
+    :time | :order | :packing => panic("`Outputs.compare` doesn't look inside archives")
+  }
+}
+
+pub fn describe_kinds(was: Str, now: Str) -> List<Text> { ["was {was}, is {now}"] }
+
+pub fn describe_modes(was: Int, now: Int) -> List<Text> {
+  ["mode was {was.to_radix(8, 4)}, is {now.to_radix(8, 4)}"]
+}
+
+pub fn describe_targets(was: Str, now: Str) -> List<Text> {
+  ["link target differs", "- {excerpt.quote_name(was)}", "+ {excerpt.quote_name(now)}"]
+}
