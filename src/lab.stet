@@ -11,15 +11,17 @@ import ./hold { Observed }
 import ./ignored { Ignored }
 import ./location { Location }
 import ./members
-import ./outputs { Outputs, Selection, Tally }
+import ./outputs { Outputs }
 import ./problem { Problem }
 import ./runner { Interrupted, Job, Run }
 import ./scratch { Built, NoRoom, Scratch }
+import ./selection { Selection }
 import ./source { Source, is_copied }
 import ./span { Span }
 import ./tree { Tree }
 import ./unpack
 import ./watch { Watch }
+import ./written { Tally }
 
 const usual_umask = 0o022
 
@@ -102,6 +104,12 @@ pub fn Lab.build(edit self, changes: Changes) -> Trial {
     }
   }
 
+  // The first build is refused unless it wrote something to compare.
+  claim if succeeds and old @first is none {
+    @first is some(first)
+      and any written.check(_, chosen, _, _) returned _ { identical(chosen, first.compared) }
+  }
+
   // Each later build is compared with the first, and all that's found is recorded.
   claim if old @first is not none { identical(@first, old @first) }
   claim before Lab.compare(_, first, built_with, run) {
@@ -138,8 +146,9 @@ pub fn Lab.build(edit self, changes: Changes) -> Trial {
     }
 
     var built = @scratch.list_built(changes)
-    compared = @plan.selection.settle(@scratch.holder_path(changes), copied, built.entries)
-    tally = @plan.selection.tally(compared, copied, built.entries)
+    compared = Outputs.settle(@plan.selection, @scratch.holder_path(changes), built.entries)
+    written.check(@plan.selection, compared, copied, built.entries)
+    tally = written.tally(@plan.selection, compared, copied, built.entries)
     built.read_digests(path => compared.needs_digest(path))
     @scratch.keep_as(changes, "first")
     @first = Reference { observed, built, compared, tally }

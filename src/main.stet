@@ -10,12 +10,12 @@ import ./blame { Rounds }
 import ./conditions { Changes, Factor, baseline }
 import ./findings
 import ./lab { Lab, Plan }
-import ./outputs { Selection }
 import ./problem { Problem }
 import ./report
 import ./runner { Interrupted, Job }
 import ./scratch { Scratch }
 import ./search
+import ./selection { Selection }
 import ./source { Source }
 import ./suspend
 

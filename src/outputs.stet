@@ -4,52 +4,22 @@
 // its source, as dpkg-buildpackage does.
 import ./aspects { Aspect, differing_aspects, differs, differs_in }
 import ./ignored { Ignored }
-import ./links
 import ./problem { Problem }
 import ./routes
-import ./tree { Entry, Tree, is_below }
-
-// `given` has the paths that the user chose, which start at the copy's top. With none, everything
-// is chosen. What's chosen is compared unless it's ignored.
-pub type Selection { copy_name: Text, given: List<Text>, pub readonly ignored: Ignored }
-
-pub fn Selection.new(copy_name: Str, given: [Text], to_ignore: [Text] = []) -> Selection {
-  claim if succeeds { result.given == given and result.copy_name == copy_name }
-  claim if succeeds { result.ignored.is_empty() == to_ignore.is_empty() }
-
-  // Where a later `..` leads depends on the links that the build makes.
-  for path in given {
-    if path.starts_with("/") or links.names(path).first_items(2) == ["..", ".."] {
-      fail not_in_copy(path)
-    }
-  }
-
-  Selection { copy_name, given, ignored: Ignored.new(copy_name, to_ignore) }
-}
-
-// Whether everything is chosen, though some of it may be ignored.
-pub fn Selection.is_everything(self) -> Bool { @given.is_empty() }
-
-fn not_in_copy(path: Str) -> Problem {
-  Problem { message: "--only {path} has to be a relative path, in the source folder or beside it" }
-}
-
-// Returns `path` as the build would have written it.
-pub fn Selection.display(self, path: Str) -> Text {
-  if path == @copy_name { "." } else { path.strip_prefix("{@copy_name}/") else "../{path}" }
-}
+import ./selection { Selection, not_in_copy }
+import ./tree { Tree, is_below }
 
 // Where a chosen path led in the first build. `path` is as it was spelled, or "" for everything.
-type Root { path: Text, links: List<Text>, end: Text }
+pub data Root { path: Text, links: List<Text>, end: Text }
 
 // The links on the way count just for themselves, and the end with everything below it.
-fn Root.has(self, path: Str) -> Bool {
+pub fn Root.has(self, path: Str) -> Bool {
   claim result == @covers(path)
 
   @links.has(path) or is_below(path, @end)
 }
 
-spec fn Root.covers(self, path: Str) -> Bool { @links.has(path) or @ends_at_or_above(path) }
+pub spec fn Root.covers(self, path: Str) -> Bool { @links.has(path) or @ends_at_or_above(path) }
 
 // The holder itself is ours and not the build's, so it's never compared.
 spec fn Root.ends_at_or_above(self, path: Str) -> Bool {
@@ -60,8 +30,8 @@ spec fn Root.ends_at_or_above(self, path: Str) -> Bool {
   }
 }
 
-// What's compared, by its real paths. Only a build can tell, so this comes from `Selection.settle`.
-pub type Outputs { roots: List<Root>, ignored: Ignored }
+// What's compared, by its real paths. Only a build can tell, so this comes from `Outputs.settle`.
+pub type Outputs { pub readonly roots: List<Root>, pub readonly ignored: Ignored }
 
 pub fn Outputs.has(self, path: Str) -> Bool {
   claim result == @covers(path)
@@ -96,42 +66,29 @@ pub fn Outputs.needs_digest(self, path: Str) -> Bool {
   @has(path) or @is_named(path)
 }
 
-// Follows each path in the first build. `built` lists the folder at the absolute path `holder`, and
-// `copied` lists the copy as it was before that build.
-pub fn Selection.settle(self, holder: Str, copied: Tree, built: Tree) -> Outputs {
-  claim if succeeds and @given.is_empty() {
+// Follows each path in the first build. `built` lists the folder at the absolute path `holder`.
+pub fn Outputs.settle(selection: Selection, holder: Str, built: Tree) -> Outputs {
+  claim if succeeds and selection.given.is_empty() {
     every path: Text {
-      result.covers(path) == (path != "" and not @ignored.covers(path))
+      result.covers(path) == (path != "" and not selection.ignored.covers(path))
     }
   }
 
-  claim if succeeds { identical(result.ignored, @ignored) }
-
-  // At each chosen path, the build wrote more than ignored paths and the folders above them.
   claim if succeeds {
-    not result.roots.is_empty() and every root in result.roots { @has_output(root, copied, built) }
+    identical(result.ignored, selection.ignored) and not result.roots.is_empty()
   }
 
   // Each path has a root, with the links and the end that following it found.
-  claim if succeeds and not @given.is_empty() {
-    result.roots.size == @given.size and every at, root in result.roots {
-      root.path == "{@copy_name}/{@given[at]}" and root.was_followed(holder, built)
+  claim if succeeds and not selection.given.is_empty() {
+    result.roots.size == selection.given.size and every at, root in result.roots {
+      root.path == "{selection.copy_name}/{selection.given[at]}"
+        and root.was_followed(holder, built)
     }
   }
 
-  var roots = @given.map(path => @find_root(path, holder, built))
+  var roots = selection.given.map(path => Root.find(selection.copy_name, path, holder, built))
   if roots.is_empty() { roots.push(Root { path: "", links: [], end: "" }) }
-  for root in roots { @check_written(root, copied, built) }
-  Outputs { roots, ignored: @ignored }
-}
-
-spec fn Selection.has_output(self, root: Root, copied: Tree, built: Tree) -> Bool {
-  any path, entry in built {
-    root.covers(path)
-      and @was_written(copied, path, entry)
-      and not @ignored.covers(path)
-      and not (entry.kind == :folder and @ignored.lies_in(path))
-  }
+  Outputs { roots, ignored: selection.ignored }
 }
 
 spec fn Root.was_followed(self, holder: Str, built: Tree) -> Bool {
@@ -144,8 +101,8 @@ spec fn Root.was_followed(self, holder: Str, built: Tree) -> Bool {
   }
 }
 
-fn Selection.find_root(self, given: Str, holder: Str, built: Tree) -> Root {
-  path = "{@copy_name}/{given}"
+fn Root.find(copy_name: Str, given: Str, holder: Str, built: Tree) -> Root {
+  path = "{copy_name}/{given}"
   route = routes.follow(path, holder, built)
   trouble = match route.end {
     :at(end) => return Root { path, links: route.links, end }
@@ -156,57 +113,6 @@ fn Selection.find_root(self, given: Str, holder: Str, built: Tree) -> Root {
   }
 
   fail Problem { message: "--only {given} leads {trouble}, so there's nothing to compare" }
-}
-
-// Comparing files that the build never wrote would pass whatever the build did, so each root needs
-// something in it that's new since `copied` was listed. A folder above an ignored path won't do,
-// since it may have been made just for that.
-fn Selection.check_written(self, root: Root, copied: Tree, built: Tree) {
-  claim succeeds == @has_output(root, copied, built)
-
-  var left_out = List<Text>()
-  for path, entry in built {
-    if not root.has(path) or not @was_written(copied, path, entry) { continue }
-    if @ignored.has(path) {
-      left_out.push(path)
-    } else {
-      inside = @ignored.paths_in(path)
-      if entry.kind != :folder or inside.is_empty() { return }
-      left_out += inside
-    }
-  }
-
-  named = if root.links.is_empty() { root.end } else { root.path }
-  place = if named.is_empty() { "in its copy of the source" } else { "at {@display(named)}" }
-  options = @ignored.options_for(left_out + [root.end])
-  apart = if options.is_empty() { "" } else { " but what's left out by {options.join(" and ")}" }
-  fail Problem {
-    message: "the build wrote nothing {place}{apart}, so there's nothing to compare. Is the source already built?",
-  }
-}
-
-fn Selection.was_written(self, copied: Tree, path: Str, entry: Entry) -> Bool {
-  below = if path == @copy_name { "" } else { path.strip_prefix("{@copy_name}/") else return true }
-  before = copied.get(below) else return true
-
-  // A temporary file is enough to move a folder's stamp.
-  before.mode != entry.mode or (entry.kind != :folder and before.stamp != entry.stamp)
-}
-
-// What a pass rests on: how many paths were compared, and those that the first build wrote. Folders
-// don't count.
-pub data Tally { compared: Int, written: List<Text> }
-
-// `copied` and `built` are what `settle` was given when it returned `chosen`.
-pub fn Selection.tally(self, chosen: Outputs, copied: Tree, built: Tree) -> Tally {
-  var tally = Tally { compared: 0, written: [] }
-  for path, entry in built {
-    if entry.kind == :folder or not chosen.has(path) { continue }
-    tally.compared += 1
-    if @was_written(copied, path, entry) { tally.written.push(path) }
-  }
-
-  tally
 }
 
 // `was` is the first build, and `now` lists the folder at the absolute path `holder`.

@@ -10,7 +10,8 @@ import ./findings { Outcome, Standing }
 import ./history { History, Subject, Trial }
 import ./hold { Hold }
 import ./location { Location }
-import ./outputs { Selection, Tally }
+import ./selection { Selection }
+import ./written { Tally }
 
 const max_written_names = 5
 
