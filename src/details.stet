@@ -17,7 +17,7 @@ pub table kind_name(kind: FileKind?) -> Str {
   some(:unknown)      => "of an unknown kind"
 }
 
-// Describes a difference that `Outputs.compare` found between two builds.
+// Describes a difference that `comparison.compare` found between two builds.
 pub fn describe(was: Built, now: Built, path: Str, aspect: Aspect) -> List<Text> {
   match aspect {
     :contents => excerpt.describe(Span.of(was.folder.open(path)), Span.of(now.folder.open(path)))
@@ -28,7 +28,7 @@ pub fn describe(was: Built, now: Built, path: Str, aspect: Aspect) -> List<Text>
       "link target reads the same, but leads elsewhere",
     ]
     :target => describe_targets(was.entries[path].target, now.entries[path].target)
-    :time | :order | :packing => panic("`Outputs.compare` doesn't look inside archives")
+    :time | :order | :packing => panic("`comparison.compare` doesn't look inside archives")
   }
 }
 

@@ -3,6 +3,7 @@ import io
 import printf
 import tasks
 import ./aspects { Aspect }
+import ./comparison
 import ./conditions { Changes, Factor, baseline }
 import ./details
 import ./excerpt
@@ -155,12 +156,12 @@ pub fn Lab.build(edit self, changes: Changes) -> Trial {
   }
 
   first = @first else panic("the first build was just recorded")
-  comparison = if is_first { Comparison { differences: [] } } else { @compare(first, changes, run) }
-  if @hidden is none { @hidden = comparison.hidden }
+  outcome = if is_first { Comparison { differences: [] } } else { @compare(first, changes, run) }
+  if @hidden is none { @hidden = outcome.hidden }
   Trial {
     changes,
     extents: Map.of(Factor.all, factor => (factor, hold.extent(factor, first.observed, observed))),
-    differences: comparison.differences,
+    differences: outcome.differences,
     left_processes: run.left_processes,
   }
 }
@@ -183,7 +184,7 @@ pub fn Lab.check_pass(self) {
 data Comparison { differences: List<Difference>, hidden: Problem? = none }
 
 fn Lab.compare(self, first: Reference, changes: Changes, run: Run) -> Comparison {
-  claim before Outputs.compare(compared, was, now, _) {
+  claim before comparison.compare(compared, was, now, _) {
     identical(compared, first.compared)
       and identical(was, first.built.entries)
       and (any Built.read_digests(built, _) returned _ { identical(now, built.entries) })
@@ -195,17 +196,10 @@ fn Lab.compare(self, first: Reference, changes: Changes, run: Run) -> Comparison
     if run.ending != :succeeded {
       result.differences.size == 1 and result.differences[0].subject == :ending
     } else {
-      any Outputs.compare returned found { is_record_of(result.differences, found) }
+      any comparison.compare returned made {
+        is_record_of(result.differences, made.found) and result.hidden == made.hidden
+      }
     }
-  }
-
-  // Builds that are called the same were also checked for what ignoring may have hidden.
-  claim before Outputs.hidden_difference(compared, was, now, holder) {
-    Outputs.compare(compared, was, now, holder) returned _
-  }
-
-  claim if succeeds and result.differences.is_empty() {
-    any Outputs.hidden_difference returned hidden { result.hidden == hidden }
   }
 
   if run.ending != :succeeded {
@@ -217,20 +211,15 @@ fn Lab.compare(self, first: Reference, changes: Changes, run: Run) -> Comparison
   var built = @scratch.list_built(changes)
   built.read_digests(path => first.compared.needs_digest(path))
   holder = @scratch.holder_path(changes)
-  found = first.compared.compare(first.built.entries, built.entries, holder)
-  if found.is_empty() {
-    hidden = first.compared.hidden_difference(first.built.entries, built.entries, holder)
-    return Comparison { differences: [], hidden }
-  }
-
+  made = comparison.compare(first.compared, first.built.entries, built.entries, holder)
   var differences = List<Difference>()
-  for at, (path, aspect) in found {
-    invariant is_record_of(differences, found[..at])
+  for at, (path, aspect) in made.found {
+    invariant is_record_of(differences, made.found[..at])
 
     differences += @explain(first.built, built, path, aspect)
   }
 
-  Comparison { differences }
+  Comparison { differences, hidden: made.hidden }
 }
 
 // Nothing that was found is lost, and nothing is made up.

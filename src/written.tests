@@ -22,9 +22,8 @@ test "a build has to write something at each selected path" {
 
   built["app/out"] = entry(:file, inode: 2)
   _ = judge(Selection.new("app", []), copied, built)
-  expect judge(Selection.new("app", ["out", each("latest", "typo")]), copied, built) fails Problem {
-    ..,
-  }
+  selection = Selection.new("app", ["out", each("latest", "typo")])
+  expect judge(selection, copied, built) fails Problem { .. }
 }
 
 test "it's enough to write a link on the way, or something where the path ends" {
@@ -46,11 +45,8 @@ test "what's ignored doesn't count as compared or as written" {
   selection = Selection.new("app", [], ["latest"])
   expect judge(selection, copied, sample_build()) == Tally { compared: 1, written: ["app/out"] }
 
-  expect judge(
-    Selection.new("app", [], ["latest", "./out"]),
-    copied,
-    sample_build(),
-  ) fails Problem {
+  ignoring_both = Selection.new("app", [], ["latest", "./out"])
+  expect judge(ignoring_both, copied, sample_build()) fails Problem {
     message: "the build wrote nothing in its copy of the source but what's left out by --ignore ./out, so there's nothing to compare. Is the source already built?",
   }
 }
