@@ -28,7 +28,7 @@ pub fn compare(chosen: Outputs, was: Tree, now: Tree, holder: Str) -> Comparison
       shows(chosen, was, now, one.0, one.1)
         or any Detour.difference(detour, _, _) returned made {
           made == one
-            and chosen.roots.has(detour.root)
+            and chosen.roots().has(detour.root)
             and leads_elsewhere(detour.root, holder, now)
         }
     }
@@ -40,7 +40,7 @@ pub fn compare(chosen: Outputs, was: Tree, now: Tree, holder: Str) -> Comparison
 
   // Two builds pass only if each --only path still ends where it did, and nothing there differs.
   claim if succeeds and result.found.is_empty() and result.hidden is none {
-    (every root in chosen.roots { still_leads_to_end(root, holder, now) })
+    (every root in chosen.roots() { still_leads_to_end(root, holder, now) })
       and every path: Text { not differs_at_end(chosen, was, now, path) }
   }
 
@@ -49,10 +49,10 @@ pub fn compare(chosen: Outputs, was: Tree, now: Tree, holder: Str) -> Comparison
     result.found.is_empty()
       and not chosen.ignored.is_empty()
       and ((any path: Text { differs_at_end(chosen, was, now, path) })
-        or any root in chosen.roots { leads_elsewhere(root, holder, now) })
+        or any root in chosen.roots() { leads_elsewhere(root, holder, now) })
   }
 
-  detours = find_detours(chosen.roots, holder, now)
+  detours = find_detours(chosen.roots(), holder, now)
   var found = differing_paths(chosen, was, now)
   for detour in detours {
     difference = detour.difference(was, now) else continue
@@ -157,12 +157,12 @@ fn differing_at_ends(chosen: Outputs, was: Tree, now: Tree) -> List<Text> {
   claim every path: Text { result.has(path) == differs_at_end(chosen, was, now, path) }
 
   (was.keys() + now.keys()).filter(
-    path => chosen.is_named(path) and differs(was.get(path), now.get(path))
+    path => chosen.is_protected(path) and differs(was.get(path), now.get(path))
   )
 }
 
 spec fn differs_at_end(chosen: Outputs, was: Tree, now: Tree, path: Str) -> Bool {
-  chosen.names(path) and any aspect: Aspect { differs_in(aspect, was.get(path), now.get(path)) }
+  chosen.protects(path) and any aspect: Aspect { differs_in(aspect, was.get(path), now.get(path)) }
 }
 
 // Names the --ignore options that hid a difference at `paths`.

@@ -37,7 +37,7 @@ type Reference { observed: Observed, built: Built, compared: Outputs, tally: Tal
 // Two files without digests would look the same, whatever was in them.
 spec fn is_hashed(entries: Tree, compared: Outputs) -> Bool {
   every path, entry in entries {
-    if entry.kind == :file and (compared.covers(path) or compared.names(path)) {
+    if entry.kind == :file and (compared.covers(path) or compared.protects(path)) {
       entry.digest is not none
     }
   }

@@ -3,54 +3,75 @@
 //
 // `copied` lists the copy as it was before that build, and `built` lists the folder that holds the
 // copy afterward.
-import ./outputs { Outputs, Root }
+import ./outputs { Outputs, Root, Scope }
 import ./problem { Problem }
 import ./selection { Selection }
 import ./tree { Entry, Tree }
 
-// Fails unless the build wrote something to compare at each chosen path.
+// Fails unless the build wrote something to compare at each --only path, or else anywhere.
 pub fn check(selection: Selection, chosen: Outputs, copied: Tree, built: Tree) {
-  claim succeeds == every root in chosen.roots { has_output(selection, root, copied, built) }
+  claim succeeds == match chosen.scope {
+    :everything => has_output(selection, :everything, copied, built)
+    :only(roots) => every root in roots { has_output(selection, :only([root]), copied, built) }
+  }
 
-  for root in chosen.roots { check_root(selection, root, copied, built) }
+  match chosen.scope {
+    :everything => if search(selection, :everything, copied, built) is :only_ignored(paths) {
+      fail wrote_nothing(selection, anywhere, paths)
+    }
+    :only(roots) => for root in roots {
+      if search(selection, :only([root]), copied, built) is :only_ignored(paths) {
+        fail wrote_nothing(selection, place_of(root, selection), paths + [root.end])
+      }
+    }
+  }
 }
 
 // Whether the build wrote more than ignored paths and the folders above them.
-spec fn has_output(selection: Selection, root: Root, copied: Tree, built: Tree) -> Bool {
+spec fn has_output(selection: Selection, scope: Scope, copied: Tree, built: Tree) -> Bool {
   any path, entry in built {
-    root.covers(path)
+    scope.covers(path)
       and was_written(selection.copy_name, copied, path, entry)
       and not selection.ignored.covers(path)
       and not (entry.kind == :folder and selection.ignored.lies_in(path))
   }
 }
 
-// A folder above an ignored path won't do, since it may have been made just for that.
-fn check_root(selection: Selection, root: Root, copied: Tree, built: Tree) {
-  claim succeeds == has_output(selection, root, copied, built)
+type Found =
+  | output
+  | only_ignored(List<Text>)  // There are none if it wrote nothing at all.
+
+// A folder above an ignored path isn't an output, since it may have been made just for that.
+fn search(selection: Selection, scope: Scope, copied: Tree, built: Tree) -> Found {
+  claim (result == :output) == has_output(selection, scope, copied, built)
 
   var left_out = List<Text>()
   for path, entry in built {
-    if not root.has(path) or not was_written(selection.copy_name, copied, path, entry) { continue }
+    if not scope.has(path) or not was_written(selection.copy_name, copied, path, entry) { continue }
     if selection.ignored.has(path) {
       left_out.push(path)
     } else {
       inside = selection.ignored.paths_in(path)
-      if entry.kind != :folder or inside.is_empty() { return }
+      if entry.kind != :folder or inside.is_empty() { return :output }
       left_out += inside
     }
   }
 
-  named = if root.links.is_empty() { root.end } else { root.path }
-  place = if named.is_empty() {
-    "in its copy of the source"
-  } else {
-    "at {selection.display(named)}"
-  }
+  :only_ignored(left_out)
+}
 
-  options = selection.ignored.options_for(left_out + [root.end])
+const anywhere = "in its copy of the source"
+
+fn place_of(root: Root, selection: Selection) -> Text {
+  path = if root.links.is_empty() { root.end } else { root.path }
+  if path.is_empty() { anywhere } else { "at {selection.display(path)}" }
+}
+
+// The message names the options that ignore any of `left_out`.
+fn wrote_nothing(selection: Selection, place: Str, left_out: [Text]) -> Problem {
+  options = selection.ignored.options_for(left_out)
   apart = if options.is_empty() { "" } else { " but what's left out by {options.join(" and ")}" }
-  fail Problem {
+  Problem {
     message: "the build wrote nothing {place}{apart}, so there's nothing to compare. Is the source already built?",
   }
 }

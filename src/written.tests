@@ -59,3 +59,11 @@ test "an --only path that's wholly ignored is trouble" {
     message: "the build wrote nothing at out but what's left out by --ignore {path}, so there's nothing to compare. Is the source already built?",
   }
 }
+
+test "a path that ends at the holder is named as the whole copy is" {
+  selection = Selection.new("app", [".."])
+  built: Tree = Map.of_pairs([("", entry(:folder))])
+  expect judge(selection, Tree(), built) fails Problem {
+    message: "the build wrote nothing in its copy of the source, so there's nothing to compare. Is the source already built?",
+  }
+}
