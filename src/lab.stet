@@ -19,6 +19,7 @@ import ./scratch { Built, NoRoom, Scratch }
 import ./selection { Selection }
 import ./source { Source, is_copied }
 import ./span { Span }
+import ./times
 import ./tree { Tree }
 import ./unpack
 import ./watch { Watch }
@@ -303,8 +304,8 @@ pub fn Lab.describe_variation(self, factor: Factor) -> Text {
   match factor {
     :order => "reversed"
     :timestamps => {
-      direction = if @scratch.time_shift < 0 { "earlier" } else { "later" }
-      "{@scratch.time_shift.abs() / 86_400} days {direction}"
+      direction = if @scratch.time_shift == :forward { "later" } else { "earlier" }
+      "{times.shift_days} days {direction}"
     }
     :umask => "{varied_umask.to_radix(8, 3)} instead of {usual_umask.to_radix(8, 3)}"
     :path => "{scratch.path_padding} bytes longer"

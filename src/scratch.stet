@@ -14,24 +14,17 @@ import ./conditions { Changes }
 import ./problem { Problem }
 import ./source { Source, is_copied }
 import ./span { Span }
+import ./times { Shift }
 import ./tree { Tree }
 
 pub const path_padding = 65
-
-// A little over 13 months, so that every field of a date and a time moves.
-const shift_seconds = 397 * 86_400 + 3661
-
-// Moving back could take an earlier time to before 1980, which a zip can't hold.
-const start_of_1982 = 378_691_200
 
 const temp = "work/tmp"
 
 pub type Scratch {
   root: io.Folder,
-  pub readonly path: Text,  // real and absolute
-  // What's added to a modification time when timestamps are varied, in seconds.
-  pub readonly time_shift: Int,
-  spares_old_times: Bool,  // Those before 1982 move forward, even if the rest move back.
+  pub readonly path: Text,         // real and absolute
+  pub readonly time_shift: Shift,  // for a copy whose timestamps are varied
 }
 
 pub fn Scratch.create(place: Path, source: Source, now: FileTime) -> Scratch {
@@ -47,51 +40,7 @@ pub fn Scratch.create(place: Path, source: Source, now: FileTime) -> Scratch {
   path = "{io.real_path(place).trim_suffix("/")}/{name}"
   file_details.make_folder("{place}/{name}", 0o700, durable: false)
   root = io.Folder.open_to_edit("{place}/{name}")
-  times = source.entries.filter_map((_, entry) => if is_copied(entry) {
-    some(entry.stamp.modified)
-  } else {
-    none
-  })
-
-  Scratch {
-    root,
-    path,
-    time_shift: choose_shift(source.entries, now),
-    spares_old_times: can_spare_old(times),
-  }
-}
-
-// Times keep their order and none moves into the future, so that make sees the same files as
-// out of date. Forward is preferred, since formats such as zip can't tell very old times apart.
-fn choose_shift(entries: Tree, now: FileTime) -> Int {
-  has_room = entries.all((_, entry) => entry.stamp.modified.seconds < now.seconds - shift_seconds)
-  if has_room { shift_seconds } else { -shift_seconds }
-}
-
-fn is_old(time: FileTime) -> Bool { time.seconds < start_of_1982 }
-
-// Whether the old times would all stay before the rest, if they moved forward and the rest back.
-fn can_spare_old(times: [FileTime]) -> Bool {
-  claim result == every a in times {
-    every b in times {
-      if a.seconds < start_of_1982 <= b.seconds { stays_before(a, b) }
-    }
-  }
-
-  last_old = times.filter(is_old).max() else return true
-  first_other = times.filter(time => not is_old(time)).min() else return true
-  FileTime { ..last_old, seconds: last_old.seconds + 2 * shift_seconds } < first_other
-}
-
-spec fn stays_before(a: FileTime, b: FileTime) -> Bool {
-  gap = (b.seconds - shift_seconds) - (a.seconds + shift_seconds)
-  gap > 0 or (gap == 0 and a.subsecond_nanos < b.subsecond_nanos)
-}
-
-// A time with no room to move stays, and the variation has then only partly taken hold.
-fn Scratch.varied_time(self, time: FileTime) -> FileTime {
-  shift = if @spares_old_times and is_old(time) { shift_seconds } else { @time_shift }
-  FileTime { ..time, seconds: time.seconds.checked_add(shift) else time.seconds }
+  Scratch { root, path, time_shift: Shift.choose(source.entries, now) }
 }
 
 // The folder that holds the copy, and whatever the build puts beside it.
@@ -122,7 +71,7 @@ pub fn Scratch.make_copy(self, source: Source, changes: Changes) -> Tree {
   for _, path in reverse paths {
     entry = source.entries[path]
     time = if changes.timestamps {
-      @varied_time(entry.stamp.modified)
+      @time_shift.apply(entry.stamp.modified)
     } else {
       entry.stamp.modified
     }
