@@ -17,6 +17,11 @@ pub data Changes {
 
 pub const baseline = Changes {}
 
+pub const usual_umask = 0o022
+
+// It gives the group more and everyone else less, so a build has to settle both to pass.
+pub const varied_umask = 0o007
+
 pub fn Changes.of(factors: [Factor]) -> Changes {
   Changes {
     order: factors.has(:order),
@@ -33,6 +38,11 @@ pub fn Changes.has(self, factor: Factor) -> Bool {
     :umask => @umask
     :path => @path
   }
+}
+
+// Returns the umask that a build runs under.
+pub fn Changes.mask(self) -> Int {
+  if @umask { varied_umask } else { usual_umask }
 }
 
 pub fn Changes.factors(self) -> List<Factor> { Factor.all.filter(factor => @has(factor)) }

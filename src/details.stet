@@ -1,7 +1,9 @@
 // Words the lines that show a difference.
+import printf
 import system { FileKind }
 import ./aspects { Aspect }
 import ./excerpt
+import ./runner { Run }
 import ./scratch { Built }
 import ./span { Span }
 
@@ -40,4 +42,12 @@ pub fn describe_modes(was: Int, now: Int) -> List<Text> {
 
 pub fn describe_targets(was: Str, now: Str) -> List<Text> {
   ["link target differs", "- {excerpt.quote_name(was)}", "+ {excerpt.quote_name(now)}"]
+}
+
+// Returns how the build ended, and then the last lines that it printed.
+pub fn describe_failure(run: Run) -> List<Text> {
+  log = run.log_tail.utf8_lossy()
+  lines = log.lines()
+  [run.ending.describe()]
+    + lines.last_items(10).map(line => "| {printf.replace_control_chars(line.replace("\t", " "))}")
 }

@@ -1,34 +1,21 @@
 // Runs real builds, each in a fresh copy, and compares them with the first.
-import io
-import printf
 import tasks
-import ./aspects { Aspect }
 import ./comparison
 import ./conditions { Changes, Factor, baseline }
 import ./details
-import ./excerpt
-import ./history { Difference, Subject, Trial }
+import ./history { Difference, Trial }
 import ./hold { Observed }
 import ./ignored { Ignored }
-import ./location { Location }
-import ./members
 import ./outputs { Outputs }
 import ./problem { Problem }
+import ./records { is_record_of }
 import ./runner { Interrupted, Job, Run }
-import ./scratch { Built, NoRoom, Scratch }
+import ./scratch { Built, Scratch }
 import ./selection { Selection }
-import ./source { Source, is_copied }
-import ./span { Span }
-import ./times
+import ./source { Source }
 import ./tree { Tree }
-import ./unpack
 import ./watch { Watch }
 import ./written { Tally }
-
-const usual_umask = 0o022
-
-// It gives the group more and everyone else less, so a build has to settle both to pass.
-const varied_umask = 0o007
 
 pub data Plan { job: Job, selection: Selection, pause: Duration }
 
@@ -134,7 +121,7 @@ pub fn Lab.build(edit self, changes: Changes) -> Trial {
 
   copied = @scratch.make_copy(@source, changes)
   folder = @scratch.copy_path(@source, changes)
-  mask = if changes.umask { varied_umask } else { usual_umask }
+  mask = changes.mask()
   observed = hold.observe(copied, runner.with_umask(mask, () => @scratch.probe_umask()), folder)
   run = runner.with_umask(mask, () => runner.run(@plan.job, folder, @scratch.temp_path()))
   @source.check_untouched()
@@ -144,7 +131,7 @@ pub fn Lab.build(edit self, changes: Changes) -> Trial {
   is_first = @first is none
   if is_first {
     if run.ending != :succeeded {
-      fail Problem { message: "the first build {describe_failure(run).join("\n")}" }
+      fail Problem { message: "the first build {details.describe_failure(run).join("\n")}" }
     }
 
     var built = @scratch.list_built(changes)
@@ -205,7 +192,7 @@ fn Lab.compare(self, first: Reference, changes: Changes, run: Run) -> Comparison
 
   if run.ending != :succeeded {
     return Comparison {
-      differences: [Difference { subject: :ending, detail: describe_failure(run) }],
+      differences: [Difference { subject: :ending, detail: details.describe_failure(run) }],
     }
   }
 
@@ -213,119 +200,8 @@ fn Lab.compare(self, first: Reference, changes: Changes, run: Run) -> Comparison
   built.read_digests(path => first.compared.needs_digest(path))
   holder = @scratch.holder_path(changes)
   made = comparison.compare(first.compared, first.built.entries, built.entries, holder)
-  var differences = List<Difference>()
-  for at, (path, aspect) in made.found {
-    invariant is_record_of(differences, made.found[..at])
-
-    differences += @explain(first.built, built, path, aspect)
-  }
-
+  differences = records.of(made.found, first.built, built, @scratch, @plan.selection)
   Comparison { differences, hidden: made.hidden }
 }
 
-// Nothing that was found is lost, and nothing is made up.
-spec fn is_record_of(differences: [Difference], found: [(Text, Aspect)]) -> Bool {
-  (every one in found {
-    any kept in differences { stands_for(kept.subject, one.0, one.1) }
-  })
-    and every kept in differences {
-      any one in found { stands_for(kept.subject, one.0, one.1) }
-    }
-}
-
-// Whether `subject` is that difference, or is inside a file that differs in its contents.
-spec fn stands_for(subject: Subject, path: Text, aspect: Aspect) -> Bool {
-  subject == :output(Location { path }, aspect)
-    or (aspect == :contents and subject.is_inside(Location { path }))
-}
-
-// Returns what's recorded for one difference that comparing the files found.
-fn Lab.explain(self, was: Built, now: Built, path: Text, aspect: Aspect) -> List<Difference> {
-  claim if succeeds {
-    not result.is_empty() and every one in result { stands_for(one.subject, path, aspect) }
-  }
-
-  if aspect == :contents {
-    inside = @look_inside(was, now, path) catch NoRoom(_) {
-      name = excerpt.quote_name(@plan.selection.display(path))
-      io.print_error("whydiffer: no room to unpack {name}, so it's compared as a plain file")
-      []
-    }
-
-    if not inside.is_empty() { return inside }
-  }
-
-  detail = details.describe(was, now, path, aspect)
-  [Difference { subject: :output(Location { path }, aspect), detail }]
-}
-
-// Returns nothing if the files are to be compared as plain ones.
-fn Lab.look_inside(self, was: Built, now: Built, path: Text) -> List<Difference> {
-  claim if succeeds {
-    every one in result { stands_for(one.subject, path, :contents) }
-  }
-
-  // All that comparing the two archives finds is recorded.
-  claim if succeeds and not result.is_empty() {
-    any members.compare returned found {
-      result.size == found.size and every at, one in found {
-        result[at].subject == :output(Location { path, steps: one.steps }, one.aspect)
-      }
-    }
-  }
-
-  old_file = was.folder.open(path)
-  new_file = now.folder.open(path)
-  format = unpack.format_of(Span.of(old_file))
-  if format is none or format != unpack.format_of(Span.of(new_file)) { return [] }
-
-  spool = @scratch.new_spool()
-
-  // A later build may have written to the first one's output, through a hard link.
-  a = unpack.open(Span.of(old_file), spool)
-  if a.archive is none or a.digest != was.entries[path].digest { return [] }
-
-  b = unpack.open(Span.of(new_file), spool)
-  members.compare(a, b).map(found => Difference {
-    subject: :output(Location { path, steps: found.steps }, found.aspect),
-    detail: members.describe(a, b, found.steps, found.aspect),
-  })
-}
-
-// Returns how the build ended, and then the last lines that it printed.
-fn describe_failure(run: Run) -> List<Text> {
-  log = run.log_tail.utf8_lossy()
-  lines = log.lines()
-  [run.ending.describe()]
-    + lines.last_items(10).map(line => "| {printf.replace_control_chars(line.replace("\t", " "))}")
-}
-
-pub fn Lab.describe_variation(self, factor: Factor) -> Text {
-  match factor {
-    :order => "reversed"
-    :timestamps => {
-      direction = if @scratch.time_shift == :forward { "later" } else { "earlier" }
-      "{times.shift_days} days {direction}"
-    }
-    :umask => "{varied_umask.to_radix(8, 3)} instead of {usual_umask.to_radix(8, 3)}"
-    :path => "{scratch.path_padding} bytes longer"
-  }
-}
-
 pub fn Lab.tally(self) -> Tally { @first?.tally else panic("the first build has been run") }
-
-// Says how the copies differ from the source.
-pub fn Lab.notes(self) -> List<Text> {
-  var notes = List<Text>()
-  for link, target in @source.redirected {
-    notes.push("in the copies, the link {link} points to {target}")
-  }
-
-  for path, entry in @source.entries {
-    if not is_copied(entry) {
-      notes.push("the copies leave out {path}, which isn't a file, a folder or a link")
-    }
-  }
-
-  notes
-}

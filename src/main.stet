@@ -119,8 +119,10 @@ fn investigate(options: Options, source: Source, scratch: Scratch, plan: Plan) -
   setup = report.Setup {
     selection: plan.selection,
     rounds: options.rounds,
-    variations: Map.of(Factor.all, factor => (factor, lab.describe_variation(factor))),
-    notes: lab.notes(),
+    variations: Map.of(Factor.all, factor => {
+      (factor, report.describe_variation(factor, scratch.time_shift))
+    }),
+    notes: report.describe_copies(source),
     tally: lab.tally(),
     program: if Process.program_name() is :ok(name) { name } else { "whydiffer" },
     arguments: repeat_arguments(options, source, plan.job),

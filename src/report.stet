@@ -4,13 +4,16 @@ import shlex
 import system
 import ./aspects { Aspect }
 import ./blame { Rounds, Verdict }
-import ./conditions { Changes, Factor, baseline }
+import ./conditions { Changes, Factor, baseline, usual_umask, varied_umask }
 import ./excerpt
 import ./findings { Outcome, Standing }
 import ./history { History, Subject, Trial }
 import ./hold { Hold }
 import ./location { Location }
+import ./scratch
 import ./selection { Selection }
+import ./source { Source, is_copied }
+import ./times { Shift }
 import ./written { Tally }
 
 const max_written_names = 5
@@ -64,6 +67,31 @@ pub fn render(seen: History, setup: Setup) -> Text {
   if outcome != :differs { lines.push(describe_tally(setup.tally, setup.selection)) }
   lines.push(describe_outcome(outcome))
   lines.join("\n") + "\n"
+}
+
+pub fn describe_variation(factor: Factor, shift: Shift) -> Text {
+  match factor {
+    :order => "reversed"
+    :timestamps => "{times.shift_days} days {if shift == :forward { "later" } else { "earlier" }}"
+    :umask => "{varied_umask.to_radix(8, 3)} instead of {usual_umask.to_radix(8, 3)}"
+    :path => "{scratch.path_padding} bytes longer"
+  }
+}
+
+// Says how the copies differ from the source.
+pub fn describe_copies(source: Source) -> List<Text> {
+  var notes = List<Text>()
+  for link, target in source.redirected {
+    notes.push("in the copies, the link {link} points to {target}")
+  }
+
+  for path, entry in source.entries {
+    if not is_copied(entry) {
+      notes.push("the copies leave out {path}, which isn't a file, a folder or a link")
+    }
+  }
+
+  notes
 }
 
 // Returns one line, or none if nothing is ignored.
