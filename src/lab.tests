@@ -10,6 +10,23 @@ with Fs, Disk, Disks, FileInfo, FileControl = FakeDisk.new()
 with Exec, Scripts = FakeExec.new(), Net = FakeStreams.new()
 with Process, ProcessControl = FakeProcess.new()
 
+// All that a Lab borrows, for builds of /home/app that each take a minute.
+data Rig { source: Source, scratch: Scratch, plan: Plan }
+
+// With "" for `only`, everything is chosen.
+fn Rig.new(only: Str, to_ignore: [Text] = []) -> Rig {
+  Exec.register("/proc/self/exe", runner.keeper_taking(1m))
+  io.make_folders("/home/app")
+  source = Source.open("/home/app")
+  scratch = Scratch.create("/tmp", source, FileTime.of(Clock.now()))
+  job = Job { program: "make", arguments: [], time_limit: 1h }
+  given: List<Text> = if only == "" { [] } else { [only] }
+  plan = Plan { job, selection: Selection.new("app", given, to_ignore), pause: 0s }
+  Rig { source, scratch, plan }
+}
+
+fn Rig.lab(self) -> Lab { Lab.new(@source, @scratch, @plan) }
+
 // The paths start at the copy's top. The last is in TMPDIR, which is never compared.
 table Place | path: Str {
   lib       | "lib"
@@ -114,13 +131,8 @@ fn paths_of(differences: [Difference]) -> List<Text> {
 }
 
 fn check_only(path: Str, first: Map<Place, Node>, second: Map<Place, Node>) {
-  Exec.register("/proc/self/exe", runner.keeper_taking(1m))
-  io.make_folders("/home/app")
-  source = Source.open("/home/app")
-  scratch = Scratch.create("/tmp", source, FileTime.of(Clock.now()))
-  job = Job { program: "make", arguments: [], time_limit: 1h }
-  plan = Plan { job, selection: Selection.new("app", [path]), pause: 0s }
-  var lab = Lab.new(source, scratch, plan)
+  rig = Rig.new(path)
+  var lab = rig.lab()
 
   // Until a path meets a link, lib/../out means out even if there's no folder named lib.
   may_skip_a_name = path.contains("/../")
@@ -152,7 +164,7 @@ fn check_only(path: Str, first: Map<Place, Node>, second: Map<Place, Node>) {
   for at in listed {
     expect was.end == ""
       or "{at}/".starts_with("{was.end}/")
-      or links.any(place => plan.selection.display(at) == place.path)
+      or links.any(place => rig.plan.selection.display(at) == place.path)
   }
 
   if first == second { expect listed == [] }
@@ -183,16 +195,10 @@ fn View.without(self, to_ignore: [Text]) -> View {
   rest
 }
 
-// Returns none if the first build was trouble. With "" for `only`, everything is chosen.
+// Returns none if the first build was trouble.
 fn build_pair(only: Str, to_ignore: [Text], before: Edits, between: Edits) -> Pair? {
-  Exec.register("/proc/self/exe", runner.keeper_taking(1m))
-  io.make_folders("/home/app")
-  source = Source.open("/home/app")
-  scratch = Scratch.create("/tmp", source, FileTime.of(Clock.now()))
-  job = Job { program: "make", arguments: [], time_limit: 1h }
-  given: List<Text> = if only == "" { [] } else { [only] }
-  plan = Plan { job, selection: Selection.new("app", given, to_ignore), pause: 0s }
-  var lab = Lab.new(source, scratch, plan)
+  rig = Rig.new(only, to_ignore)
+  var lab = rig.lab()
 
   (accepted, was) = build(edit lab, only, layout(before))
   if accepted is none { return none }
@@ -201,7 +207,7 @@ fn build_pair(only: Str, to_ignore: [Text], before: Edits, between: Edits) -> Pa
   lab.check_pass() catch problem { refusal = problem.message }
   Pair {
     listed: paths_of(found else panic("a later build is never trouble"))
-      .map(path => plan.selection.display(path)),
+      .map(path => rig.plan.selection.display(path)),
     has_changed: only != "" and was?.without(to_ignore) != now?.without(to_ignore),
     refusal,
   }
@@ -317,16 +323,11 @@ test "a build is trouble exactly when it changes a place that a link leads out t
     expect FileControl.any_link_in(words[Int(choices[at]) % words.size], app.handle, link) == :done
   }
 
-  Exec.register("/proc/self/exe", runner.keeper_taking(1m))
-  source = Source.open("/home/app")
-  scratch = Scratch.create("/tmp", source, FileTime.of(Clock.now()))
-  job = Job { program: "make", arguments: [], time_limit: 1h }
-  only: List<Text> = if has_only { ["log"] } else { [] }
-  plan = Plan { job, selection: Selection.new("app", only), pause: 0s }
-  var lab = Lab.new(source, scratch, plan)
+  rig = Rig.new(if has_only { "log" } else { "" })
+  var lab = rig.lab()
 
   path = each(outside_paths.words().list())
-  top = scratch.copy_path(source, baseline)
+  top = rig.scratch.copy_path(rig.source, baseline)
   for number in 0..=quiet_builds {
     (was_stopped, has_changed) = tasks.all(
       () => (some(lab.build(baseline)) catch Problem(_) { none }) is none,
