@@ -3,7 +3,13 @@ import exec { FakeExec, FakeStreams, Scripts }
 import file_details
 import io
 import system { Disks, FakeDisk, FileTime, any_path }
+import tasks
 import unix { FakeProcess, FileControl }
+import ./builder { Plan }
+import ./runner { Job }
+import ./scratch { Scratch }
+import ./selection { Selection }
+import ./source { Source }
 import ./tree
 
 with Fs, Disk, Disks, FileInfo, FileControl = FakeDisk.new()
@@ -25,7 +31,12 @@ fn Rig.new(only: Str, to_ignore: [Text] = []) -> Rig {
   Rig { source, scratch, plan }
 }
 
-fn Rig.lab(self) -> Lab { Lab.new(@source, @scratch, @plan) }
+// Runs the first build. Returns none if it was trouble.
+fn Rig.start(self) -> Lab? {
+  some(Lab.start(Builder.new(@source, @scratch, @plan))) catch Problem(_) { none }
+}
+
+fn Rig.top(self) -> Text { @scratch.copy_path(@source, baseline) }
 
 // The paths start at the copy's top. The last is in TMPDIR, which is never compared.
 table Place | path: Str {
@@ -108,18 +119,25 @@ fn view(top: Str, path: Str) -> View? {
   View { end, entries }
 }
 
-// Runs a build that writes `nodes`. Returns its differences, or none if it was trouble, and what
-// `path` led to when it ended.
-fn build(edit lab: Lab, path: Str, nodes: Map<Place, Node>) -> (List<Difference>?, View?) {
-  top = lab.scratch.copy_path(lab.source, baseline)
-  tasks.all(
-    () => some(lab.build(baseline).differences) catch Problem(_) { none },
-    () => {
-      _ = tasks.sleep(30s)
-      write_outputs(top, nodes)
-      view(top, path)
-    },
-  )
+// Acts as a build that's under way, and writes `nodes`. Returns what `path` then leads to.
+fn Rig.act_as_build(self, path: Str, nodes: Map<Place, Node>) -> View? {
+  _ = tasks.sleep(30s)
+  write_outputs(@top(), nodes)
+  view(@top(), path)
+}
+
+fn Rig.first_build(self, path: Str, nodes: Map<Place, Node>) -> (Lab?, View?) {
+  tasks.all(() => @start(), () => @act_as_build(path, nodes))
+}
+
+// This is never trouble.
+fn Rig.later_build(
+  self,
+  edit lab: Lab,
+  path: Str,
+  nodes: Map<Place, Node>,
+) -> (List<Difference>, View?) {
+  tasks.all(() => lab.build(baseline).differences, () => @act_as_build(path, nodes))
 }
 
 fn paths_of(differences: [Difference]) -> List<Text> {
@@ -132,20 +150,19 @@ fn paths_of(differences: [Difference]) -> List<Text> {
 
 fn check_only(path: Str, first: Map<Place, Node>, second: Map<Place, Node>) {
   rig = Rig.new(path)
-  var lab = rig.lab()
 
   // Until a path meets a link, lib/../out means out even if there's no folder named lib.
   may_skip_a_name = path.contains("/../")
 
-  (accepted, first_view) = build(edit lab, path, first)
+  (accepted, first_view) = rig.first_build(path, first)
   was = first_view else {
     expect accepted is none or may_skip_a_name
     return
   }
 
   expect accepted is not none
-  (found, now) = build(edit lab, path, second)
-  differences = found else panic("a later build is never trouble")
+  var lab = take accepted else panic("it was accepted")
+  (differences, now) = rig.later_build(edit lab, path, second)
   listed = paths_of(differences)
   expect Set.of(differences.map(one => one.subject)).size == differences.size
 
@@ -198,16 +215,14 @@ fn View.without(self, to_ignore: [Text]) -> View {
 // Returns none if the first build was trouble.
 fn build_pair(only: Str, to_ignore: [Text], before: Edits, between: Edits) -> Pair? {
   rig = Rig.new(only, to_ignore)
-  var lab = rig.lab()
 
-  (accepted, was) = build(edit lab, only, layout(before))
-  if accepted is none { return none }
-  (found, now) = build(edit lab, only, layout(before + between))
+  (accepted, was) = rig.first_build(only, layout(before))
+  var lab = try take accepted
+  (found, now) = rig.later_build(edit lab, only, layout(before + between))
   var refusal: Text? = none
   lab.check_pass() catch problem { refusal = problem.message }
   Pair {
-    listed: paths_of(found else panic("a later build is never trouble"))
-      .map(path => rig.plan.selection.display(path)),
+    listed: paths_of(found).map(path => rig.plan.selection.display(path)),
     has_changed: only != "" and was?.without(to_ignore) != now?.without(to_ignore),
     refusal,
   }
@@ -308,6 +323,18 @@ fn changes_linked_place(act: Act, path: Str, top: Str) -> Bool {
   })
 }
 
+// `lab` is none until the first build has been run.
+fn Rig.is_next_build_trouble(self, edit lab: Lab?) -> Bool {
+  from self
+
+  if edit lab is some(started) {
+    return (some(started.build(baseline)) catch Problem(_) { none }) is none
+  }
+
+  lab = @start()
+  lab is none
+}
+
 type QuietBuilds = Int where 0 <= it <= 2
 
 test "a build is trouble exactly when it changes a place that a link leads out to" (
@@ -324,13 +351,13 @@ test "a build is trouble exactly when it changes a place that a link leads out t
   }
 
   rig = Rig.new(if has_only { "log" } else { "" })
-  var lab = rig.lab()
 
   path = each(outside_paths.words().list())
-  top = rig.scratch.copy_path(rig.source, baseline)
+  top = rig.top()
+  var lab: Lab? = none
   for number in 0..=quiet_builds {
     (was_stopped, has_changed) = tasks.all(
-      () => (some(lab.build(baseline)) catch Problem(_) { none }) is none,
+      () => rig.is_next_build_trouble(edit lab),
       () => {
         _ = tasks.sleep(30s)
         io.save(any_path("{top}/log"), "done")

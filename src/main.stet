@@ -7,9 +7,10 @@ import system { FileTime }
 import tasks
 import unix { Process, ProcessControl }
 import ./blame { Rounds }
+import ./builder { Builder, Plan }
 import ./conditions { Changes, Factor, baseline }
 import ./findings
-import ./lab { Lab, Plan }
+import ./lab { Lab }
 import ./problem { Problem }
 import ./report
 import ./runner { Interrupted, Job }
@@ -55,9 +56,11 @@ Options is cli.Cli {
   scratch as "--scratch FOLDER"
 }
 
-// No build gets past the time limit, or past the checks that a Lab makes around it.
+// No build gets past the time limit, or past the checks that a Builder makes around it, and each
+// one is either the first or is compared with it.
 claim never uses programs except [runner.run, runner.keep, runner.launch]
-claim never uses runner.run except [Lab.build]
+claim never uses runner.run except [Builder.build]
+claim never uses Builder.build except [Lab.start, Lab.build]
 
 fn read_job(options: Options, source: Source) -> Job {
   claim if succeeds { result.time_limit == options.timeout }
@@ -98,6 +101,10 @@ fn repeat_arguments(options: Options, source: Source, job: Job) -> List<Text> {
 
 data Answer { text: Text, exit_code: u8 }
 
+fn announce(number: Int, changes: Changes) {
+  io.print_error("build {number}: {report.titles(changes)} changed")
+}
+
 fn investigate(options: Options, source: Source, scratch: Scratch, plan: Plan) -> Answer {
   claim before report.render(_, setup) { setup.rounds == options.rounds }
   claim if succeeds {
@@ -106,10 +113,12 @@ fn investigate(options: Options, source: Source, scratch: Scratch, plan: Plan) -
 
   claim if succeeds and result.exit_code != 1 { Lab.check_pass returned _ }
 
-  var lab = Lab.new(source, scratch, plan), count = 0
-  seen = search.investigate(options.rounds, changes => {
+  builder = Builder.new(source, scratch, plan)
+  announce(1, baseline)
+  var lab = Lab.start(builder), count = 1
+  seen = search.investigate(options.rounds, lab.first_trial, changes => {
     count += 1
-    io.print_error("build {count}: {report.titles(changes)} changed")
+    announce(count, changes)
     lab.build(changes)
   })
 
@@ -123,7 +132,7 @@ fn investigate(options: Options, source: Source, scratch: Scratch, plan: Plan) -
       (factor, report.describe_variation(factor, scratch.time_shift))
     }),
     notes: report.describe_copies(source),
-    tally: lab.tally(),
+    tally: lab.tally,
     program: if Process.program_name() is :ok(name) { name } else { "whydiffer" },
     arguments: repeat_arguments(options, source, plan.job),
   }
@@ -135,8 +144,7 @@ fn investigate(options: Options, source: Source, scratch: Scratch, plan: Plan) -
 fn replay(changes: Changes, source: Source, scratch: Scratch, plan: Plan) -> Answer {
   claim if succeeds and result.exit_code != 1 { Lab.check_pass returned _ }
 
-  var lab = Lab.new(source, scratch, plan)
-  _ = lab.build(baseline)
+  var lab = Lab.start(Builder.new(source, scratch, plan))
   trial = lab.build(changes)
   outcome = findings.replay_outcome(trial)
   if outcome != :differs { lab.check_pass() }

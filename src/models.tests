@@ -1,7 +1,7 @@
 // Made-up builds, for testing the search and the report without running anything.
 import ./aspects { Aspect }
 import ./blame { Rounds }
-import ./conditions { Changes, Factor }
+import ./conditions { Changes, Factor, baseline }
 import ./history { Difference, History, Subject, Trial }
 import ./hold { Extent }
 import ./location { Location, Step }
@@ -30,19 +30,19 @@ pub fn investigated(
   rounds: Rounds = 3,
   differs: fn(Changes, Int) -> List<Subject>,
 ) -> History {
-  var position = -1
-  search.investigate(rounds, changes => {
+  var position = 0
+  search.investigate(rounds, trial_with(baseline, stuck, []), changes => {
     position += 1
-    extents = Map.of(Factor.all, factor => {
-      has_moved = changes.has(factor) and not changed(stuck).has(factor)
-      (factor, if has_moved { Extent.everywhere } else { Extent.nowhere })
-    })
-
-    subjects = if position == 0 { List<Subject>() } else { differs(changes, position) }
-    Trial {
-      changes,
-      extents,
-      differences: subjects.map(subject => Difference { subject, detail: ["differs"] }),
-    }
+    trial_with(changes, stuck, differs(changes, position))
   })
+}
+
+fn trial_with(changes: Changes, stuck: Str, subjects: [Subject]) -> Trial {
+  extents = Map.of(Factor.all, factor => {
+    has_moved = changes.has(factor) and not changed(stuck).has(factor)
+    (factor, if has_moved { Extent.everywhere } else { Extent.nowhere })
+  })
+
+  differences = subjects.map(subject => Difference { subject, detail: ["differs"] })
+  Trial { changes, extents, differences }
 }

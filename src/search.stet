@@ -3,11 +3,15 @@ import ./blame { Rounds, Sample }
 import ./conditions { Changes, Factor, all_variations, baseline }
 import ./history { History, Trial }
 
-// `build` runs one build in a fresh copy. Its first call is the one that the rest are compared
-// with.
-pub fn investigate<E>(rounds: Rounds, build: fn(Changes) -> Trial fails E) -> History {
+// `first` is a baseline build. `build` runs another in a fresh copy, and compares it with that.
+pub fn investigate<E>(
+  rounds: Rounds,
+  take first: Trial,
+  build: fn(Changes) -> Trial fails E,
+) -> History {
   var seen = History.new()
-  for _ in 0..2 { seen.record(build(baseline)) }
+  seen.record(first)
+  seen.record(build(baseline))
 
   for factor in Factor.all {
     changes = Changes.of([factor])
