@@ -7,4 +7,4 @@ limits src/main.stet
   may edit $--scratch, $TMPDIR, /tmp
   may run anything
   only src/scratch may use files except files.read
-  only src/runner may use programs
+  only src/runner, src/keeper, src/launcher may use programs

@@ -4,8 +4,9 @@ import tasks
 import ./conditions { Changes }
 import ./hold { Observed }
 import ./ignored { Ignored }
+import ./job { Job, Run }
 import ./problem { Problem }
-import ./runner { Interrupted, Job, Run }
+import ./runner { Interrupted }
 import ./scratch { Scratch }
 import ./selection { Selection }
 import ./source { Source }

@@ -3,7 +3,7 @@ import printf
 import system { FileKind }
 import ./aspects { Aspect }
 import ./excerpt
-import ./runner { Run }
+import ./job { Run }
 import ./scratch { Built }
 import ./span { Span }
 

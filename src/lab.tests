@@ -6,7 +6,8 @@ import system { Disks, FakeDisk, FileTime, any_path }
 import tasks
 import unix { FakeProcess, FileControl }
 import ./builder { Plan }
-import ./runner { Job }
+import ./job { Job }
+import ./runner
 import ./scratch { Scratch }
 import ./selection { Selection }
 import ./source { Source }

@@ -10,10 +10,13 @@ import ./blame { Rounds }
 import ./builder { Builder, Plan }
 import ./conditions { Changes, Factor, baseline }
 import ./findings
+import ./job { Job }
+import ./keeper
 import ./lab { Lab }
+import ./launcher
 import ./problem { Problem }
 import ./report
-import ./runner { Interrupted, Job }
+import ./runner { Interrupted }
 import ./scratch { Scratch }
 import ./search
 import ./selection { Selection }
@@ -58,7 +61,7 @@ Options is cli.Cli {
 
 // No build gets past the time limit, or past the checks that a Builder makes around it, and each
 // one is either the first or is compared with it.
-claim never uses programs except [runner.run, runner.keep, runner.launch]
+claim never uses programs except [runner.run, keeper.keep, launcher.launch]
 claim never uses runner.run except [Builder.build]
 claim never uses Builder.build except [Lab.start, Lab.build]
 
@@ -211,9 +214,13 @@ fn run_or_explain(options: Options) -> u8 {
   }
 }
 
+fn was_started_as(role: Str) -> Bool { Process.program_name() is :ok(name) and name == role }
+
+fn own_words() -> List<Text> { Env.args().map(word => Text(word[..])) }
+
 fn main() -> u8 {
-  if runner.is_keeper() { return runner.keep() }
-  if runner.is_launcher() { return runner.launch() }
+  if was_started_as(keeper.process_name) { return keeper.keep(own_words()) }
+  if was_started_as(launcher.process_name) { return launcher.launch(own_words()) }
 
   options = cli.read<Options>("whydiffer") catch e { return cli.report(e) }
   sockets.receive_signals([:tstp], ctrl_z => {

@@ -1,13 +1,15 @@
-// Answers Ctrl-Z, which mustn't suspend this program. A build is in a process group of its own, so
-// it would run on, with nobody to keep its time limit.
+// Answers Ctrl-Z, in place of being suspended by it. A build and its keeper are outside the
+// terminal's job, so a suspended run would only look paused. The build would run on and use up its
+// time limit, and the keeper would stop it then.
 import cores { Crew }
 import io
 import sockets { SignalQueue }
 
 const notice = "whydiffer: can't be suspended, since builds have a time limit. Ctrl-C stops it"
 
-// The notice has a thread of its own. Otherwise it would wait for a long copy to end, and a print
-// that nobody reads would hold up the time limit.
+// The notice has a thread of its own. Otherwise it would wait for a long copy to end. And Ctrl-Z
+// does suspend the rest of a pipeline, so a print that nobody reads could block the run's own
+// thread, which is the one that stops the build and removes the copies after a signal.
 locked port Answerer = Crew<()>
 
 // Failing with this is what ends that thread's wait.
