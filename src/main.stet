@@ -8,6 +8,7 @@ import tasks
 import unix { Process, ProcessControl }
 import ./blame { Rounds }
 import ./builder { Builder, Plan }
+import ./command
 import ./conditions { Changes, Factor, baseline }
 import ./findings
 import ./job { Job }
@@ -75,18 +76,7 @@ fn read_job(options: Options, source: Source) -> Job {
     fail Problem { message: "options such as {program} go before SOURCE" }
   }
 
-  if words.any(word => source.is_named_in(word)) {
-    fail Problem {
-      message: "the command names {source.path}, so it could change the source. It runs in a copy, so use relative paths",
-    }
-  }
-
-  if source.entry_leading_back(Env.get("PATH") else "", program) is some(entry) {
-    fail Problem {
-      message: "PATH has {entry}, which would lead the build back to the source. It runs in a copy, so use a relative entry, such as bin",
-    }
-  }
-
+  command.check(words, Env.get("PATH") else "", source)
   Job { program, arguments: words[1..], time_limit: options.timeout }
 }
 
