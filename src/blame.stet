@@ -92,30 +92,11 @@ pub spec fn bears_out(samples: [Sample], suspect: Changes, rounds: Int) -> Bool 
 pub fn is_cause(samples: [Sample], suspect: Changes, rounds: Rounds) -> Bool {
   claim result == bears_out(samples, suspect, rounds)
 
-  // Changing it produced the difference every time, and changing it back removed it.
-  claim if result {
-    any at in 1..samples.size { is_reversal(samples, at, suspect) }
-  }
-
-  claim if result {
-    every sample in samples {
-      if sample.changes == suspect { sample.reading == :different }
-    }
-  }
-
-  // What varies on its own is never blamed on anything.
+  // What varies on its own is never blamed on anything. No part of `bears_out` says so, and it only
+  // follows from two of them together, so this stays to catch a slip in either.
   claim if result {
     every sample in samples {
       if sample.changes == baseline { sample.reading != :different }
-    }
-  }
-
-  // Nobody is sent after an innocent factor: without any one of them, the difference was gone.
-  claim every factor: Factor {
-    if result and suspect.has(factor) {
-      any sample in samples {
-        sample.changes == suspect.without(factor) and sample.reading == :same
-      }
     }
   }
 
