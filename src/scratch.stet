@@ -163,7 +163,7 @@ pub fn Built.read_digests(edit self, is_wanted: fn(Str) -> Bool) {
       @folder.open(path)
     }
 
-    entry.digest = tree.digest_of(file)
+    entry.digest = tree.digest_of(add => file.read_with(add))
   }
 }
 

@@ -3,8 +3,7 @@ must not panic
 
 import ./packed { Run, Sparse, Unreadable }
 import ./span { Span }
-
-const block_bytes = 512
+import ./tar { block_bytes }
 
 const max_numbers = packed.max_header_bytes / 8
 

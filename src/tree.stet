@@ -87,9 +87,10 @@ fn listing(folder: io.Folder) -> List<Text> {
   }
 }
 
-pub fn digest_of(file: io.File) -> Digest {
+// Hashes the pieces that `read_pieces` passes to its argument.
+pub fn digest_of(read_pieces: fn(fn([u8])) fails io.Error) -> Digest {
   var hash = Sha256.new()
-  file.read_with(piece => hash.add(piece))
+  read_pieces(piece => hash.add(piece))
   hash.digest()
 }
 

@@ -23,7 +23,7 @@ test "a digest covers the whole file" {
   top = sample_folder()
   contents = List.filled_by(300_000, at => u8(at % 251))
   top.save("large", contents)
-  expect digest_of(top.open("large")) == sha256.sha256(contents)
+  expect digest_of(add => top.open("large").read_with(add)) == sha256.sha256(contents)
 }
 
 test "any change between two listings is noticed" {

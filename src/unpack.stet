@@ -3,7 +3,6 @@ must only panic explicitly
 
 import crc
 import gzip
-import sha256 { Sha256 }
 import system { FileTime }
 import ./ar
 import ./header { Header }
@@ -13,6 +12,7 @@ import ./packed { Method, Packed, Sparse, Unreadable, Zipped }
 import ./scratch { Spool }
 import ./span { Span }
 import ./tar
+import ./tree
 import ./zip
 
 // An archive that's inside this many others isn't opened.
@@ -69,9 +69,7 @@ fn read_contents(bytes: Span, spool: Spool, nesting: Nesting, edit left: Allowan
 }
 
 fn plain_contents(bytes: Span) -> Contents {
-  var hash = Sha256.new()
-  bytes.read_with(piece => hash.add(piece))
-  Contents { bytes, digest: hash.digest() }
+  Contents { bytes, digest: tree.digest_of(add => bytes.read_with(add)) }
 }
 
 type Reader = gzip(Span?) | tar(tar.Reader) | zip(zip.Reader) | ar(ar.Reader)
