@@ -31,14 +31,9 @@ fn has_path_to_source(word: Str, source: Source) -> Bool {
     if not starts_path(word.bytes, at) { continue }
 
     // Any text may follow a slash, and the build can't use a path that the system refuses.
-    is_found = starts_with_path_to_source(word[at..], source) catch io.Error {
-      reason: :denied | :invalid,
-      ..,
-    } {
-      false
-    }
-
-    if is_found { return true }
+    {
+      if starts_with_path_to_source(word[at..], source) { return true }
+    } catch io.Error { reason: :denied | :invalid, .. } {}
   }
 
   false
