@@ -9,7 +9,7 @@ ends='mask=$(umask); umask 022; { cat start; printf $mask | gzip -n; } > x'
 
 # replay SHELL_LINE
 replay() {
-  expect_exit 1 "$PROGRAM" --scratch "$scratch" --pause 0s --replay umask app sh -c "$1"
+  expect_exit 1 whydiffer --replay umask app sh -c "$1"
   rm -r "$scratch"/*
 }
 

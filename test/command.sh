@@ -8,7 +8,6 @@ touch app/README app/tools/README
 
 # write_script PATH LAST_LINE
 write_script() { printf '#!/bin/sh\numask 022\n%s\n' "$2" > "app/$1"; chmod +x "app/$1"; }
-whydiffer() { "$PROGRAM" --scratch "$scratch" --pause 0s "$@"; }
 
 for script in ./build.sh tools/gen; do
   write_script $script 'echo "Generated by $0" > out'

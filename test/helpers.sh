@@ -122,10 +122,21 @@ make_source() {
   for name in a b c; do echo "$name" > "app/src/$name"; done
 }
 
+# Runs the program in $scratch, with no pause between the first two builds.
+drop_rights=
+whydiffer() { $drop_rights "$PROGRAM" --scratch "$scratch" --pause 0s "$@"; }
+
+# Root needs no permissions, so from here on `whydiffer` gives up that right. Fails if it can't.
+obey_permissions() {
+  [ "$(id -u)" = 0 ] || return 0
+  without_rights='setpriv --bounding-set=-dac_override,-dac_read_search'
+  $without_rights true && drop_rights=$without_rights
+}
+
 # investigate EXIT_CODE SHELL_LINE [OPTION...] builds ./app, and checks that no copy is left.
 investigate() {
   exit_code=$1 line=$2
   shift 2
-  expect_exit "$exit_code" "$PROGRAM" --scratch "$scratch" --pause 0s "$@" app sh -c "$line"
+  expect_exit "$exit_code" whydiffer "$@" app sh -c "$line"
   [ -z "$(ls -A "$scratch")" ] || die "copies were left in $scratch"
 }

@@ -84,10 +84,7 @@ investigate $no_difference 'set -e; umask 022; echo done > log; date +%N > build
   rm build/s || python3 -c "import socket; socket.socket(socket.AF_UNIX).bind(\"build/s\")"'
 expect_passes
 
-# Root needs no permissions, so it gives up that right for these runs.
-drop=
-if [ "$(id -u)" = 0 ]; then drop='setpriv --bounding-set=-dac_override,-dac_read_search'; fi
-if $drop true; then
+if obey_permissions; then
   reset
   mkdir build/shut build/drop build/names locked
   touch build/names/a locked/a
@@ -96,14 +93,13 @@ if $drop true; then
   chmod 0 build/shut locked
   chmod 300 build/drop
   chmod 400 build/names
-  whydiffer() { $drop "$PROGRAM" --scratch "$scratch" --pause 0s app sh -c "$1"; }
-  expect_exit $no_difference whydiffer 'umask 022; touch log build/drop/$$'
+  investigate $no_difference 'umask 022; touch log build/drop/$$'
 
   # What's beside them is still watched, and so is a file that a link names in one.
-  expect_exit 2 whydiffer 'touch log build/z'
+  investigate 2 'touch log build/z'
   has err "$here/build/z "
   ln -s ../build/drop/h app/h
-  expect_exit 2 whydiffer 'touch log h'
+  investigate 2 'touch log h'
   has err "the link h "
   chmod 700 build/* locked
 fi

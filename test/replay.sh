@@ -33,12 +33,12 @@ for place in "$scratch" "$scratch/" "$(realpath --relative-to=. "$scratch")"; do
   expect_same_place "$PWD" --scratch "$place"
 done
 
-expect_exit 0 "$PROGRAM" --replay timestamps,path --scratch "$scratch" --pause 0s app touch made
+expect_exit 0 whydiffer --replay timestamps,path app touch made
 has out 'No difference with timestamps + path length changed'
 lacks out 'Note:'
 
 mkdir empty
-expect_exit 3 "$PROGRAM" --replay order --scratch "$scratch" --pause 0s empty touch made
+expect_exit 3 whydiffer --replay order empty touch made
 has out 'NOT TESTED: file creation order'
 
 expect_exit 2 "$PROGRAM" --replay locale app touch made

@@ -42,22 +42,19 @@ do
   [ "$target" = /proc/self/root ] || ln -s "$target" "system/$(echo "$target" | tr / _)"
 done
 ln -s "/proc/self/root$PWD/system/new" system/back
-expect_exit 0 "$PROGRAM" --scratch "$scratch" --pause 0s --replay path system touch back
+expect_exit 0 whydiffer --replay path system touch back
 [ ! -e system/new ] || die "the build wrote to the source"
 for link in system/_*; do
   [ "$(readlink "$scratch"/*/first/"$link")" = "$(readlink "$link")" ] || die "$link was changed"
 done
 rm -r "$scratch"/*
 
-# Root needs no permissions, so it gives up that right for this run.
-drop=
-if [ "$(id -u)" = 0 ]; then drop='setpriv --bounding-set=-dac_override,-dac_read_search'; fi
-if $drop true; then
-  expect_exit 1 $drop "$PROGRAM" --scratch "$scratch" --pause 0s app sh -c \
-    'mkdir -p shut/in; pwd > shut/in/secret; chmod 0 shut/in/secret shut/in shut; chmod 555 .'
+# Outputs are read and removed even if the build locks them.
+(
+  obey_permissions || exit 0
+  investigate 1 'mkdir -p shut/in; pwd > shut/in/secret; chmod 0 shut/in/secret shut/in shut; chmod 555 .'
   expect_findings 'Caused by path length: shut/in/secret'
-  [ -z "$(ls -A "$scratch")" ] || die "locked folders were left"
-fi
+)
 
 # Two runs at once each keep to their own copies.
 "$PROGRAM" --scratch "$scratch" app sh -c 'umask 022; echo 1 >> made' > other 2>&1 &
@@ -81,8 +78,8 @@ investigate 2 "env -C$PWD/app touch made"
 has err 'use relative paths'
 
 # /proc/self/cwd is the source for the program here, but the copy for the build.
-(cd app && "$PROGRAM" --scratch "$scratch" --pause 0s --replay path . touch /proc/self/cwd/made) \
-  > out 2> err || die "expected /proc/self/cwd to be allowed"
+(cd app && whydiffer --replay path . touch /proc/self/cwd/made) > out 2> err ||
+  die "expected /proc/self/cwd to be allowed"
 rm -r "$scratch"/*
 
 describe_source | diff before -

@@ -5,24 +5,17 @@ set -eu
 scratch=$PWD/scratch
 mkdir scratch
 make_source
-
-# Root needs no permissions, so it gives up that right for these runs.
-drop=
-if [ "$(id -u)" = 0 ]; then drop='setpriv --bounding-set=-dac_override,-dac_read_search'; fi
-$drop true || drop=
-
-whydiffer() { $drop "$PROGRAM" --scratch "$scratch" --pause 0s --rounds 1 --only made "$@"; }
+obey_permissions || true
 
 # expect_traced DAMAGE SUBJECT runs DAMAGE under the varied umask, with $at as each folder in turn.
 expect_traced() {
   for folder in . .. ../..; do
     line="mask=\$(umask); umask 022; echo \$mask > made; at=\$(realpath $folder); cd /
       [ \$mask = 0022 ] || { $1; }"
-    expect_exit 1 whydiffer app sh -c "$line"
+    investigate 1 "$line" --rounds 1 --only made
     expect_findings "Caused by umask: $2"
-    [ -z "$(ls -A "$scratch")" ] || die "$1: copies were left"
 
-    expect_exit 1 whydiffer --replay umask app sh -c "$line"
+    expect_exit 1 whydiffer --rounds 1 --only made --replay umask app sh -c "$line"
     has out "  $2: "
     chmod -R u+rwx "$scratch"
     rm -r "$scratch"/*
