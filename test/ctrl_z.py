@@ -1,34 +1,27 @@
 #!/usr/bin/env python3
 # Whenever Ctrl-Z is pressed, the run goes on as it would have, and says why.
-import contextlib, fcntl, os, pty, shutil, signal, sys, termios, time
+import contextlib, os, shutil, signal, sys, termios
 from pathlib import Path
+from terminals import Terminal, reset_signals
 
 NOTICE = "whydiffer: can't be suspended, since builds have a time limit. Ctrl-C stops it\n"
-CTRL_C, CTRL_Z = b"\x03", b"\x1a"
+CTRL_C, CTRL_Z = "\x03", "\x1a"
 
 # Carry on as a shell would, at the head of a session that has a terminal.
 if os.fork():
     sys.exit(os.waitstatus_to_exitcode(os.wait()[1]))
-os.setsid()
-keyboard, terminal = pty.openpty()
-fcntl.ioctl(terminal, termios.TIOCSCTTY, 0)
+terminal = Terminal(patience=30)
+terminal.start_session()
 signal.signal(signal.SIGHUP, signal.SIG_IGN)
 signal.signal(signal.SIGTTOU, signal.SIG_IGN)
-modes = termios.tcgetattr(terminal)
+modes = termios.tcgetattr(terminal.device)
 modes[3] &= ~termios.ECHO
-termios.tcsetattr(terminal, termios.TCSANOW, modes)
+termios.tcsetattr(terminal.device, termios.TCSANOW, modes)
 
 os.mkdir("app")
 Path("app/a").touch()
 started = Path("started").absolute()
 os.environ["STARTED"] = str(started)
-
-
-def wait_until(is_done, what):
-    deadline = time.monotonic() + 30
-    while not is_done():
-        assert time.monotonic() < deadline, f"gave up waiting for {what}"
-        time.sleep(0.001)
 
 
 @contextlib.contextmanager
@@ -40,16 +33,15 @@ def running(line, *options, errors="err"):
     pid = os.fork()
     if pid == 0:
         os.setpgid(0, 0)
-        os.tcsetpgrp(terminal, os.getpid())
-        for name in "SIGHUP SIGINT SIGPIPE SIGTSTP SIGTTOU".split():
-            signal.signal(getattr(signal, name), signal.SIG_DFL)
+        os.tcsetpgrp(terminal.device, os.getpid())
+        reset_signals()
         for stream, path in [(1, "out"), (2, errors)]:
             os.dup2(os.open(path, os.O_WRONLY | os.O_CREAT | os.O_TRUNC), stream)
         build = ["app", "sh", "-c", f'echo $$ >> "$STARTED"; {line}']
         os.execv(os.environ["PROGRAM"], ["whydiffer", "--scratch", "scratch", *options, *build])
 
     try:
-        wait_until(started.read_text, "the first build")
+        terminal.wait_until(started.read_text, "the first build")
         yield pid
     except BaseException:
         with contextlib.suppress(ProcessLookupError):
@@ -57,14 +49,14 @@ def running(line, *options, errors="err"):
         raise
 
 
-def finish(pid, keys=b""):
+def finish(pid, keys=""):
     """Types `keys` over and over until the run ends, and returns its exit code."""
 
     def has_ended():
-        os.write(keyboard, keys)
+        terminal.type(keys)
         return os.waitid(os.P_PID, pid, os.WEXITED | os.WSTOPPED | os.WNOHANG | os.WNOWAIT)
 
-    wait_until(has_ended, "the run to end")
+    terminal.wait_until(has_ended, "the run to end")
     status = os.waitpid(pid, os.WUNTRACED)[1]
     assert not os.WIFSTOPPED(status), "Ctrl-Z suspended the run"
     return os.waitstatus_to_exitcode(status)
@@ -91,15 +83,15 @@ for line, *options in [
     ("touch made; [ $(umask) = 0022 ] || sleep 60", "--timeout", "2s", "--replay", "umask"),
     ("sleep 0.1; grep -E '^Sig(Blk|Ign)' /proc/self/status; exit 1",),
 ]:
-    expected, got = outcome(line, options, b""), outcome(line, options, CTRL_Z)
+    expected, got = outcome(line, options, ""), outcome(line, options, CTRL_Z)
     assert got == expected, f"{line}: expected {expected}, but got {got}"
 
 # Each press is answered while the build runs, and Ctrl-C does stop it.
 with running("sleep 60") as pid:
     for presses in [1, 2]:
-        os.write(keyboard, CTRL_Z)
-        wait_until(lambda: Path("err").read_text().count(NOTICE) == presses, "the notice")
-    os.write(keyboard, CTRL_C)
+        terminal.type(CTRL_Z)
+        terminal.wait_until(lambda: Path("err").read_text().count(NOTICE) == presses, "a notice")
+    terminal.type(CTRL_C)
     assert finish(pid) == -signal.SIGINT and not os.listdir("scratch")
 
 # Ctrl-Z does suspend the rest of a pipeline, so there may be no room for the notice.
@@ -109,8 +101,8 @@ with running("exec sleep 60", "--timeout", "2s", errors="pipe") as pid:
     with contextlib.suppress(BlockingIOError):
         while True:
             os.write(pipe, b".")
-    os.write(keyboard, CTRL_Z)
+    terminal.type(CTRL_Z)
     build = Path("/proc", started.read_text().strip())
-    wait_until(lambda: not build.exists(), "the build to be stopped")
+    terminal.wait_until(lambda: not build.exists(), "the build to be stopped")
     os.read(pipe, 1 << 20)
     assert finish(pid) == 2

@@ -1,7 +1,8 @@
 #!/usr/bin/env python3
 # Whatever the terminal does to whydiffer's job, a build is stopped at its time limit and no sooner.
-import contextlib, os, pty, signal, time
+import os, signal, time
 from pathlib import Path
+from terminals import Terminal, reset_signals
 
 os.mkdir("app")
 Path("app/a").touch()
@@ -10,39 +11,29 @@ os.environ.update(STARTED=str(started), SUSPENDED=str(suspended))
 os.environ.update(TMPDIR=os.getcwd(), HISTFILE="", PS1="ready> ", TERM="dumb")
 
 
-class Shell:
+class Shell(Terminal):
     """An interactive bash, on a terminal of its own."""
+
+    def __init__(self):
+        super().__init__(patience=15)  # A slow build would end by itself after 30 seconds.
 
     def __enter__(self):
         for path in [started, suspended, code]:
             path.write_text("")
-        self.screen = b""
-        self.pid, self.terminal = pty.fork()
+        self.pid = os.fork()
         if self.pid == 0:
-            for name in "SIGHUP SIGINT SIGPIPE SIGTSTP SIGTTIN SIGTTOU".split():
-                signal.signal(getattr(signal, name), signal.SIG_DFL)
+            self.start_session()
+            for stream in range(3):
+                os.dup2(self.device, stream)
+            reset_signals()
             os.execvp("bash", ["bash", "--norc", "--noediting", "-i"])
-        os.set_blocking(self.terminal, False)
+        os.close(self.device)
         self.wait_for_text("ready> ")
         return self
 
     def __exit__(self, *_):
-        os.close(self.terminal)
+        os.close(self.window)
         os.waitpid(self.pid, 0)
-
-    def type(self, keys):
-        os.write(self.terminal, keys.encode())
-
-    def wait_until(self, is_done, what):
-        deadline = time.monotonic() + 15
-        while not is_done():
-            assert time.monotonic() < deadline, f"gave up waiting for {what}: {self.screen}"
-            with contextlib.suppress(BlockingIOError):
-                self.screen += os.read(self.terminal, 4096)
-            time.sleep(0.01)
-
-    def wait_for_text(self, text):
-        self.wait_until(lambda: text.encode() in self.screen, text)
 
     def wait_for_build(self):
         """Returns a path that exists for as long as the first build does."""
@@ -93,7 +84,7 @@ for name in ["SIGTSTP", "SIGTTIN", "SIGTTOU"]:
             shell.type("sh check.sh\n")
             shell.wait_for_build()
             began = time.monotonic()
-            os.killpg(os.tcgetpgrp(shell.terminal), getattr(signal, name))
+            os.killpg(os.tcgetpgrp(shell.window), getattr(signal, name))
             shell.wait_for_text("Stopped")
             suspended.write_text("yes")
             time.sleep(2.2)
