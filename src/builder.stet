@@ -34,18 +34,15 @@ pub fn Builder.new(source: Source, scratch: Scratch, plan: Plan) -> Builder {
 }
 
 // A build that has ended. What it left stays in the scratch folder until the next one starts.
-pub data Build {
-  changes: Changes,
-  copied: Tree,  // the copy, as it was before the command ran
-  observed: Observed,
-  run: Run,
-}
+pub data Build { changes: Changes, observed: Observed, run: Run }
 
-pub fn Builder.build(edit self, changes: Changes) -> Build {
+// Also returns a listing of the copy as it was before the command ran. That's large, and only the
+// first build's is needed.
+pub fn Builder.build(edit self, changes: Changes) -> (Build, Tree) {
   // It's recorded under the changes that its copy was made with, and as it ended.
   claim before runner.run(_, _, _) { Scratch.make_copy(changes: changes) returned _ }
   claim if succeeds {
-    result.changes == changes and any runner.run returned run { run == result.run }
+    result.0.changes == changes and any runner.run returned run { run == result.0.run }
   }
 
   // It runs your command, with your time limit.
@@ -73,7 +70,7 @@ pub fn Builder.build(edit self, changes: Changes) -> Build {
   }
 
   claim if succeeds {
-    any hold.observe returned observed { identical(observed, result.observed) }
+    any hold.observe returned observed { identical(observed, result.0.observed) }
   }
 
   // Two quick builds could both stamp their output with the same second.
@@ -91,7 +88,7 @@ pub fn Builder.build(edit self, changes: Changes) -> Build {
   }
 
   @scratch.reclaim(changes)
-  Build { changes, copied, observed, run }
+  (Build { changes, observed, run }, copied)
 }
 
 // The user may have meant to ignore a watched place, by a link's name or by a path through it.

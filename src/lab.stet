@@ -38,7 +38,7 @@ pub fn Lab.start(take builder: Builder) -> Lab {
 
   // It's a baseline build, and is what later builds are measured against.
   claim if succeeds {
-    any Builder.build(_, changes) returned build {
+    any Builder.build(_, changes) returned (build, _) {
       changes == baseline
         and build.run.ending == :succeeded
         and identical(result.first.observed, build.observed)
@@ -50,7 +50,7 @@ pub fn Lab.start(take builder: Builder) -> Lab {
     any written.check(_, chosen, _, _) returned _ { identical(chosen, result.first.compared) }
   }
 
-  build = builder.build(baseline)
+  (build, copied) = builder.build(baseline)
   if build.run.ending != :succeeded {
     fail Problem { message: "the first build {details.describe_failure(build.run).join("\n")}" }
   }
@@ -59,8 +59,8 @@ pub fn Lab.start(take builder: Builder) -> Lab {
   selection = builder.plan.selection
   var built = scratch.list_built(baseline)
   compared = Outputs.settle(selection, scratch.holder_path(baseline), built.entries)
-  written.check(selection, compared, build.copied, built.entries)
-  tally = written.tally(selection, compared, build.copied, built.entries)
+  written.check(selection, compared, copied, built.entries)
+  tally = written.tally(selection, compared, copied, built.entries)
   built.read_digests(path => compared.needs_digest(path))
   scratch.keep_as(baseline, "first")
 
@@ -81,7 +81,7 @@ pub fn Lab.build(edit self, changes: Changes) -> Trial {
   // One that succeeds is compared with the first, and all that's found is recorded.
   claim before Lab.compare(_, built_with) { built_with == changes and Builder.build returned _ }
   claim if succeeds {
-    any Builder.build(_, built_with) returned build {
+    any Builder.build(_, built_with) returned (build, _) {
       built_with == changes
         and is_trial_of(result, build, @first.observed)
         and if build.run.ending == :succeeded {
@@ -98,7 +98,7 @@ pub fn Lab.build(edit self, changes: Changes) -> Trial {
     every comparison.compare returned made { made.hidden is none or @hidden is not none }
   }
 
-  build = @builder.build(changes)
+  (build, _) = take @builder.build(changes)
   differences = if build.run.ending == :succeeded {
     @compare(changes)
   } else {
