@@ -23,9 +23,7 @@ pub fn of(
   claim if succeeds { is_record_of(result, found) }
 
   var differences = List<Difference>()
-  for at, (path, aspect) in found {
-    invariant is_record_of(differences, found[..at])
-
+  for (path, aspect) in found {
     differences += explain(path, aspect, was, now, scratch, selection)
   }
 
